@@ -1,0 +1,69 @@
+// How the ball moves, a tick at a time. Speeds are in micrometers a tick.
+import ./court { Obstacle, Point, Side }
+
+pub const ticks_per_second = 50
+
+// Topspin is positive, and backspin is negative.
+pub type Spin = Int where -3 <= it <= 6
+
+// In meters a second. A positive wind blows from the player toward the partner.
+pub type Wind = Int where -5 <= it <= 5
+
+// Under half of the real gravity, which leaves time to think between shots.
+const gravity = 1800
+const dip_per_spin = 108
+const push_per_wind = 70
+const kick_per_spin = 5000
+const percent_kept_in_bounce = 85
+
+// All that someone who watches the ball can see of it.
+pub data Ball { at: Point, speed_x: Int, speed_y: Int, spin: Spin }
+
+pub type Touch = bounce(Side) | crash(Obstacle)
+
+// Topspin makes a ball dip, so that it meets the table harder and bounces higher and further.
+pub fn downward_pull(spin: Spin) -> Int { gravity + spin * dip_per_spin }
+
+// Moves the ball on by one tick, and returns what it touched. A ball that crashes stays where it
+// was.
+pub fn Ball.advance(edit self, wind: Wind) -> Touch? {
+  // A bounce is a falling ball on the table's surface, and is credited to the half that it's on.
+  claim if result is some(:bounce(half)) {
+    (old @at.y) >= court.table_top
+      and @at.y == court.table_top
+      and 0 <= half.outward(@at.x) <= court.table_end
+  }
+
+  if court.is_outdoors(@at.x) { @speed_x += wind * push_per_wind }
+  @speed_y -= downward_pull(@spin)
+  to = Point { x: @at.x + @speed_x, y: @at.y + @speed_y }
+
+  if court.net.is_crossed(@at, to) { return :crash(:net) }
+  if landing_on_table(@at, to) is some(x) {
+    @bounce(x)
+    return :bounce(if x < 0 { :player } else { :partner })
+  }
+
+  for block in court.blocks {
+    if block.is_crossed(@at, to) { return :crash(block.kind) }
+  }
+
+  if to.y <= 0 { return :crash(:ground) }
+  @at = to
+  none
+}
+
+// Returns the x at which this path comes down through the table's surface, if it does.
+fn landing_on_table(from: Point, to: Point) -> Int? {
+  if not (to.y < court.table_top <= from.y) { return none }
+  x = from.x + (to.x - from.x) * (from.y - court.table_top) / (from.y - to.y)
+  if x.abs() <= court.table_end { x } else { none }
+}
+
+// The table turns all of the ball's spin into speed.
+fn Ball.bounce(edit self, x: Int) {
+  @at = Point { x, y: court.table_top }
+  @speed_x = @speed_x * percent_kept_in_bounce / 100 + @speed_x.sign() * @spin * kick_per_spin
+  @speed_y = -@speed_y * percent_kept_in_bounce / 100
+  @spin = 0
+}

@@ -1,0 +1,70 @@
+import ./court { cm, meter }
+
+fn ball_at(x: Int, y: Int, speed_x: Int = 0, speed_y: Int = 0, spin: Spin = 0) -> Ball {
+  Ball { at: Point { x, y }, speed_x, speed_y, spin }
+}
+
+// Returns the first thing that the ball touches, and the ball as it is then.
+fn first_touch(take start: Ball, wind: Wind = 0) -> (Touch, Ball) {
+  var ball = start
+  loop {
+    if ball.advance(wind) is some(touch) { return (touch, ball) }
+  }
+}
+
+test "a dropped ball bounces on the half that it's over, right up to the edge" {
+  expect first_touch(ball_at(-50 * cm, meter)).0 == :bounce(:player)
+  expect first_touch(ball_at(137 * cm, meter)).0 == :bounce(:partner)
+  expect first_touch(ball_at(137 * cm + 1, meter)).0 == :crash(:ground)
+  expect first_touch(ball_at(0, meter)).0 == :crash(:net)
+}
+
+test "the ball doesn't pass through anything, however fast it goes" {
+  speed = each(30 * cm, 77 * cm, 3 * meter)
+  expect first_touch(ball_at(-20 * cm, 85 * cm, speed)).0 == :crash(:net)
+  expect first_touch(ball_at(-150 * cm, 74 * cm, speed)).0 == :crash(:table_edge)
+  expect first_touch(ball_at(4 * meter, 250 * cm, speed)).0 == :crash(:rafter)
+  expect first_touch(ball_at(10 * meter, 4 * meter, speed)).0 == :crash(:wall)
+  expect first_touch(ball_at(-12 * meter, 4 * meter, -speed)).0 == :crash(:wall)
+  expect first_touch(ball_at(2 * meter, 4 * meter, 0, speed)).0 == :crash(:roof)
+}
+
+test "a ball goes out through the doorway" {
+  (touch, ball) = first_touch(ball_at(10 * meter, 3 * meter, 30 * cm))
+  expect touch == :crash(:ground) and ball.at.x > 20 * meter
+}
+
+test "the wind blows only outdoors" {
+  expect first_touch(ball_at(9 * meter, meter), 5).1.at.x == 9 * meter
+  expect first_touch(ball_at(20 * meter, meter), 5).1.at.x > 20 * meter
+  expect first_touch(ball_at(-20 * meter, meter), -5).1.at.x < -20 * meter
+}
+
+test "topspin kicks the ball on and up, and backspin checks it" {
+  (_, back) = first_touch(ball_at(10 * cm, 2 * meter, 2 * cm, spin: -3))
+  (_, plain) = first_touch(ball_at(10 * cm, 2 * meter, 2 * cm))
+  (_, top) = first_touch(ball_at(10 * cm, 2 * meter, 2 * cm, spin: 3))
+  expect back.speed_x < plain.speed_x < top.speed_x
+  expect 0 < back.speed_y < plain.speed_y < top.speed_y
+}
+
+type Near = Int where -8 <= it <= 8
+
+test "a path crosses a block exactly when a point of it is inside" (
+  a: Near,
+  b: Near,
+  c: Near,
+  d: Near,
+) {
+  block = court.Block { kind: :wall, left: -1, right: 2, bottom: 0, top: 3 }
+
+  // With this many steps, the walk lands on each whole x and each whole y along the path.
+  steps = max((c - a).abs(), 1) * max((d - b).abs(), 1)
+  var is_inside = false
+  for step in 0..=steps {
+    (x, y) = (a * steps + (c - a) * step, b * steps + (d - b) * step)
+    if -steps <= x <= 2 * steps and 0 <= y <= 3 * steps { is_inside = true }
+  }
+
+  expect block.is_crossed(Point { x: a, y: b }, Point { x: c, y: d }) == is_inside
+}

@@ -1,0 +1,92 @@
+// The place where the rally is played, seen from the side.
+//
+// Lengths are whole micrometers, so that a shot can be replayed exactly. The net is at x = 0, the
+// player is to its left and the partner to its right, and y is the height above the ground.
+import arrays
+
+pub const meter = 1_000_000
+pub const cm = 10_000
+
+// One of the two friends, or the half of the table that's nearer to them.
+pub type Side = player | partner
+
+pub table Side.other(self) -> Side {
+  :player  => :partner
+  :partner => :player
+}
+
+// Turns a distance from the net on this side into an x, or an x into such a distance.
+pub fn Side.outward(self, length: Int) -> Int {
+  if self is :player { -length } else { length }
+}
+
+pub data Point { x: Int, y: Int }
+
+pub const table_end = 137 * cm
+pub const table_top = 76 * cm
+pub const net_top = table_top + 15 * cm
+
+// The hall has a tall doorway at each end: to the lawn behind the player, and to the parking lot
+// behind the partner.
+pub const back_door = -13 * meter
+pub const front_door = 11 * meter
+pub const door_top = 310 * cm
+pub const roof_height = 5 * meter
+const wall_thickness = 30 * cm
+
+pub type Obstacle = net | table_edge | rafter | wall | roof | ground
+
+pub data Block { kind: Obstacle, left: Int, right: Int, bottom: Int, top: Int }
+
+// A rafter runs across the hall, so a ball can pass over it or under it.
+fn rafter(x: Int, bottom: Int) -> Block {
+  Block { kind: :rafter, left: x - 20 * cm, right: x + 20 * cm, bottom, top: bottom + 35 * cm }
+}
+
+fn wall_above_door(left: Int) -> Block {
+  Block { kind: :wall, left, right: left + wall_thickness, bottom: door_top, top: roof_height }
+}
+
+pub const net = Block { kind: :net, left: 0, right: 0, bottom: table_top, top: net_top }
+
+// Everything else that stops a ball above the ground. The table's block ends just under its
+// playing surface, which a ball bounces on.
+pub const blocks: List<Block> = [
+  Block {
+    kind: :table_edge,
+    left: -table_end,
+    right: table_end,
+    bottom: table_top - 6 * cm,
+    top: table_top - 1,
+  },
+  rafter(-950 * cm, 275 * cm),
+  rafter(-550 * cm, 245 * cm),
+  rafter(450 * cm, 230 * cm),
+  rafter(775 * cm, 265 * cm),
+  wall_above_door(back_door - wall_thickness),
+  wall_above_door(front_door),
+  Block {
+    kind: :roof,
+    left: back_door - wall_thickness,
+    right: front_door + wall_thickness,
+    bottom: roof_height,
+    top: roof_height + 30 * cm,
+  },
+]
+
+pub fn is_outdoors(x: Int) -> Bool { x < back_door or x > front_door }
+
+// Whether any part of the straight path touches the block. A fast ball moves further in one tick
+// than a wall is thick, so it isn't enough to look at where it ends up.
+pub fn Block.is_crossed(self, from: Point, to: Point) -> Bool {
+  if max(from.x, to.x) < @left or min(from.x, to.x) > @right { return false }
+  if max(from.y, to.y) < @bottom or min(from.y, to.y) > @top { return false }
+
+  // It misses only if all four corners are on one side of the path.
+  corners = [(@left, @bottom), (@left, @top), (@right, @bottom), (@right, @top)]
+  turns = arrays.map(corners, ((x, y)) => {
+    (to.x - from.x) * (y - from.y) - (to.y - from.y) * (x - from.x)
+  })
+
+  not (turns.all(turn => turn > 0) or turns.all(turn => turn < 0))
+}
