@@ -12,7 +12,7 @@ pub type Wind = Int where -5 <= it <= 5
 // Under half of the real gravity, which leaves time to think between shots.
 const gravity = 1800
 const dip_per_spin = 108
-const push_per_wind = 70
+const push_per_wind = 45
 const kick_per_spin = 5000
 const percent_kept_in_bounce = 85
 

@@ -1,0 +1,41 @@
+// Turns a choice of lift and spin, and the timing of a swing, into a flying ball.
+import ./ball { Ball, Spin }
+import ./court { Point, Side, cm }
+
+pub type Lift = Int where 1 <= it <= 9
+
+pub data Stroke { lift: Lift, spin: Spin }
+
+// How many ticks early a swing was. A late one is negative.
+pub type Timing = Int where -7 <= it <= 7
+
+// How high each lift sends the ball, in centimeters above the ground.
+const peaks = [130, 155, 180, 210, 240, 270, 300, 360, 440]
+
+// A ball that's hit from above its lift's peak still rises this much.
+const least_rise = 10 * cm
+
+// How far past the net a perfectly timed shot lands in still air.
+pub const sweet_depth = 80 * cm
+
+// How far past the net a shot from this x lands in still air. An early swing goes long and a late
+// one short, and more so from further away.
+pub fn depth_for(timing: Timing, from_x: Int) -> Int {
+  sweet_depth + timing * (5 * cm + from_x.abs() / 350)
+}
+
+// Returns the ball as it leaves the bat, with just the pace to land at this depth in still air.
+pub fn Stroke.launch(self, hitter: Side, from: Point, depth: Int) -> Ball {
+  pull = ball.downward_pull(@spin)
+  peak = max(peaks[@lift - 1] * cm, from.y + least_rise)
+  rising_speed = (2 * pull * (peak - from.y)).isqrt()
+  landing_speed = (2 * pull * (peak - court.table_top)).isqrt()
+  length = hitter.other().outward(depth) - from.x
+
+  Ball {
+    at: from,
+    speed_x: length * pull / (rising_speed + landing_speed),
+    speed_y: rising_speed + pull / 2,  // A tick applies the pull before it moves the ball.
+    spin: @spin,
+  }
+}
