@@ -1,0 +1,45 @@
+// What both friends have in common: how they run, what they can reach and where they should stand.
+// A position here is the distance of someone's feet from the net, on their own side.
+import ./court { Point, Side, cm }
+import ./flight { Flight }
+
+// Nobody stands closer than this, or they'd be in the table.
+pub const nearest_stand = court.table_end + 33 * cm
+
+pub const reach_ahead = 50 * cm
+pub const reach_behind = 30 * cm
+pub const lowest_reach = 35 * cm
+pub const highest_reach = 155 * cm
+pub const waist = 95 * cm
+
+// Returns the position after one tick of running toward the goal.
+pub fn run(feet: Int, goal: Int, speed: Size) -> Int {
+  claim (result - goal).abs() == max((feet - goal).abs() - speed, 0)
+  claim (result - feet).abs() <= speed
+
+  feet + (goal - feet).clamp(-speed, speed)
+}
+
+pub fn can_reach(side: Side, feet: Int, ball: Point) -> Bool {
+  feet - reach_ahead <= side.outward(ball.x) <= feet + reach_behind
+    and lowest_reach <= ball.y <= highest_reach
+}
+
+// Plays the flight on, and returns where its receiver should stand to meet the ball as it drops to
+// the waist. Returns none if the flight ends first.
+pub fn best_stand(start: Flight) -> Int? {
+  claim if result is some(feet) { feet >= nearest_stand }
+
+  var flight = start
+  while flight.ending is none {
+    distance = flight.hitter.other().outward(flight.ball.at.x)
+    is_dropping = flight.ball.speed_y <= 0 and flight.ball.at.y <= waist
+    if flight.is_playable() and is_dropping and distance + reach_ahead >= nearest_stand {
+      return distance + reach_ahead
+    }
+
+    flight.advance()
+  }
+
+  none
+}
