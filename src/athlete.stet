@@ -20,9 +20,13 @@ pub fn run(feet: Int, goal: Int, speed: Size) -> Int {
   feet + (goal - feet).clamp(-speed, speed)
 }
 
+// A ball that has dropped below the table this close to it can't be lifted past the edge.
+const tucked_under = court.table_end + 30 * cm
+
 pub fn can_reach(side: Side, feet: Int, ball: Point) -> Bool {
-  feet - reach_ahead <= side.outward(ball.x) <= feet + reach_behind
-    and lowest_reach <= ball.y <= highest_reach
+  distance = side.outward(ball.x)
+  if distance < tucked_under and ball.y < court.table_top { return false }
+  feet - reach_ahead <= distance <= feet + reach_behind and lowest_reach <= ball.y <= highest_reach
 }
 
 // Plays the flight on, and returns where its receiver should stand to meet the ball as it drops to

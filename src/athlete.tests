@@ -52,3 +52,9 @@ test "there's nowhere to stand for a ball that hits the net or bounces twice" {
   expect best_stand(shot_from(20 * meter, Stroke { lift: 1, spin: 0 })) is none
   expect best_stand(shot_from(2 * meter, Stroke { lift: 9, spin: -3 })) is none
 }
+
+test "a ball that's tucked under the table's edge is out of reach" {
+  expect not can_reach(:partner, nearest_stand, Point { x: 120 * cm, y: 35 * cm })
+  expect can_reach(:partner, nearest_stand, Point { x: 120 * cm, y: 80 * cm })
+  expect can_reach(:partner, nearest_stand, Point { x: 170 * cm, y: 35 * cm })
+}

@@ -59,10 +59,10 @@ pub const blocks: List<Block> = [
     bottom: table_top - 6 * cm,
     top: table_top - 1,
   },
-  rafter(-950 * cm, 275 * cm),
-  rafter(-550 * cm, 245 * cm),
-  rafter(450 * cm, 230 * cm),
-  rafter(775 * cm, 265 * cm),
+  rafter(-950 * cm, 270 * cm),
+  rafter(-550 * cm, 235 * cm),
+  rafter(450 * cm, 220 * cm),
+  rafter(775 * cm, 250 * cm),
   wall_above_door(back_door - wall_thickness),
   wall_above_door(front_door),
   Block {

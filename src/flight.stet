@@ -73,3 +73,7 @@ pub fn Flight.arc(self) -> List<Point> {
 
   points
 }
+
+// The flight as an onlooker would carry it on from here. They see the ball and its bounces, but
+// not the wind or how the shot was aimed.
+pub fn Flight.as_seen(self) -> Flight { Flight { ..self, launch: @ball, wind: 0, age: 0 } }

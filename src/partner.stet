@@ -1,0 +1,87 @@
+// The partner, who runs for the ball and tries to send back one that's easy to play.
+import ./athlete
+import ./ball { Wind }
+import ./court { Point, cm, meter }
+import ./flight { Flight }
+import ./stroke { Stroke }
+
+// This is 1.2 m a second.
+pub const speed = 24_000
+
+// How many ticks the partner watches a new shot before moving.
+const reaction_time = 15
+
+// A partner who is further than this from where they meant to be can only block the ball back.
+const longest_stretch = 60 * cm
+
+// The partner doesn't aim to make the player run further than this.
+const longest_run = 3 * meter
+
+// Where the partner aims, in centimeters past the net, with the likeliest first. The others make up
+// for the wind, or help a flat shot over the net.
+const depths = [80, 105, 55, 130, 30, 155, 5, 180, -20, 205]
+
+// Returns where the partner stands after one more tick of the player's shot.
+pub fn chase(feet: Int, incoming: Flight) -> Int {
+  claim (result - feet).abs() <= speed
+  claim if feet >= athlete.nearest_stand { result >= athlete.nearest_stand }
+
+  if incoming.age < reaction_time { return feet }
+  goal = athlete.best_stand(incoming.as_seen()) else return feet
+  athlete.run(feet, goal, speed)
+}
+
+// Two shots that look the same move the partner the same way, whatever the wind or the aim.
+pub proof fn goes_by_what_is_seen(feet: Int, a: Flight, b: Flight) {
+  require a.hitter == b.hitter and a.age == b.age
+  require a.ball == b.ball and a.bounces == b.bounces and a.ending == b.ending
+
+  claim chase(feet, a) == chase(feet, b)
+}
+
+// Whether a partner who hits the ball now is taking it before they've got back far enough.
+pub fn is_stretched(feet: Int, incoming: Flight) -> Bool {
+  athlete.best_stand(incoming.as_seen()) is some(goal) and goal - feet > longest_stretch
+}
+
+// Where the partner would like to send the player: as far back as they are themselves, unless they
+// were stretched and can only drop it short.
+pub fn wanted_stand(feet: Int, player_feet: Int, was_stretched: Bool) -> Int {
+  wanted = if was_stretched { min(feet, player_feet) * 7 / 10 } else { feet }
+  wanted.clamp(player_feet - longest_run, player_feet + longest_run)
+}
+
+pub data Reply { stroke: Stroke, flight: Flight }
+
+// Tries every stroke, and returns the one that best brings the player to the wanted stand. From so
+// far out that none lands, the partner swings anyway.
+pub fn reply(from: Point, wanted: Int, wind: Wind) -> Reply {
+  claim result.flight.hitter == :partner and result.flight.launch.at == from
+  claim result.flight.bounces.is_empty()
+
+  var best = Stroke { lift: 7, spin: 5 }, best_depth = stroke.sweet_depth, least_cost: Int? = none
+  for lift in 1..=9 {
+    for spin in -3..=6 {
+      candidate = Stroke { lift, spin }
+      (depth, stand) = first_good_aim(candidate, from, wind) else continue
+
+      // A middling lift is the easiest to watch, and a ball near the middle of the half to judge.
+      cost =
+        (stand - wanted).abs() + (lift - 4).abs() * 10 * cm + (depth - stroke.sweet_depth).abs()
+      if least_cost is some(least) and least <= cost { continue }
+      (best, best_depth, least_cost) = (candidate, depth, cost)
+    }
+  }
+
+  Reply { stroke: best, flight: Flight(:partner, best.launch(:partner, from, best_depth), wind) }
+}
+
+// Returns a depth at which this stroke is playable, and where the player should then stand.
+fn first_good_aim(candidate: Stroke, from: Point, wind: Wind) -> (Int, Int)? {
+  for depth in depths {
+    flight = Flight(:partner, candidate.launch(:partner, from, depth * cm), wind)
+    if athlete.best_stand(flight) is some(stand) { return (depth * cm, stand) }
+  }
+
+  none
+}

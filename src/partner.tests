@@ -1,0 +1,49 @@
+// Plays the player's shot against a partner who starts at `start`. Returns where they hit it from
+// and whether they were stretched, or none if it beat them.
+fn receive(start: Int, player_feet: Int, stroke: Stroke) -> (Int, Bool)? {
+  from = Point { x: athlete.reach_ahead - player_feet, y: athlete.waist }
+  var flight = Flight(:player, stroke.launch(:player, from, 80 * cm), 0), feet = start
+  while flight.ending is none {
+    flight.advance()
+    feet = chase(feet, flight)
+    if flight.is_playable() and athlete.can_reach(:partner, feet, flight.ball.at) {
+      return (feet, is_stretched(feet, flight))
+    }
+  }
+
+  none
+}
+
+test "a deeper ball draws the partner back, and a short one brings them in" {
+  expect receive(6 * meter, 6 * meter, Stroke { lift: 3, spin: 2 }) is some((back, false))
+    and back > 650 * cm
+  expect receive(6 * meter, 6 * meter, Stroke { lift: 3, spin: -1 }) is some((near, false))
+    and near < 550 * cm
+}
+
+test "a ball that's too deep stretches the partner, or beats them" {
+  expect receive(9 * meter, 9 * meter, Stroke { lift: 3, spin: 6 }) is some((_, true))
+  expect receive(5 * meter, 9 * meter, Stroke { lift: 4, spin: 6 }) is none
+}
+
+test "a ball that's too short beats the partner" {
+  expect receive(20 * meter, 20 * meter, Stroke { lift: 4, spin: -3 }) is none
+}
+
+test "a stretched partner drops the ball short" {
+  expect wanted_stand(7 * meter, 6 * meter, false) == 7 * meter
+  expect wanted_stand(7 * meter, 6 * meter, true) == 420 * cm
+  expect wanted_stand(20 * meter, 20 * meter, true) == 17 * meter
+}
+
+test "from anywhere out to 40 m, in any wind, the reply is playable near the wanted stand" {
+  (wind, height) = (each(-5, -2, 0, 2, 5), each(35, 76, 95, 155))
+  for distance in 120..=4000 by 47 {
+    wanted = distance * cm + athlete.reach_ahead
+    from = Point { x: distance * cm, y: height * cm }
+    if not athlete.can_reach(:partner, wanted, from) { continue }
+    flight = reply(from, wanted, wind).flight
+    stand = athlete.best_stand(flight) else panic("no reply from {distance} cm")
+    expect (stand - wanted).abs() < 150 * cm
+  }
+}
