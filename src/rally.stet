@@ -1,0 +1,173 @@
+// One rally, from the partner's feed until the ball is dead.
+import random
+import ./athlete
+import ./ball { Spin, Wind }
+import ./court { Point, Side, cm }
+import ./flight { Flight }
+import ./partner
+import ./record { Shot }
+import ./stroke { Lift, Stroke, Timing }
+
+const starting_stand = 240 * cm
+
+// This is 3 m a second.
+const player_speed = 60_000
+
+// A terminal doesn't say when a key is let go, so each press or repeat asks for one more step.
+const step_length = 50 * cm
+
+// A swing can meet the ball for twice this many ticks, and is at its best halfway through.
+pub const sweet_tick = 7
+
+// The ticks from the start of one swing until the next may begin.
+pub const swing_length = 22
+
+pub type Rally {
+  pub readonly shot: Shot,  // the one in the air, or the last if the rally is over
+  pub readonly is_feed: Bool = true,
+  pub readonly returns: List<Shot> = [],
+  pub readonly player_feet: Int = starting_stand,
+  pub readonly player_goal: Int = starting_stand,
+  pub readonly partner_feet: Int = starting_stand,
+  pub readonly stroke: Stroke = Stroke { lift: 4, spin: 0 },
+  pub readonly swing_age: Size? = none,
+  pub readonly timing: Timing? = none,       // of the player's last hit
+  pub readonly was_stretched: Bool = false,  // at the partner's last hit
+  pub readonly was_in_reach: Bool = false,   // whether the player could have hit this ball
+  pub readonly wind: Wind = 0,
+  gusts: random.Rng,
+}
+  // Only a shot with exactly one bounce, on the far half, is counted.
+  claim every counted in @returns {
+    counted.flight.bounces.size == 1 and counted.flight.bounces[0] != counted.flight.hitter
+  }
+  claim every method { (@partner_feet - old @partner_feet).abs() <= partner.speed }
+
+pub fn Rally.new(seed: Int) -> Rally {
+  from = Point { x: starting_stand - athlete.reach_ahead, y: athlete.waist }
+  feed = partner.reply(from, starting_stand, 0)
+  shot = Shot {
+    flight: feed.flight,
+    stroke: feed.stroke,
+    player_feet: starting_stand,
+    partner_feet: starting_stand,
+  }
+
+  Rally { shot, gusts: random.new(seed) }
+}
+
+pub fn Rally.is_over(self) -> Bool { @shot.flight.ending is not none }
+
+pub fn Rally.gap(self) -> Int { @player_feet + @partner_feet }
+
+pub fn Rally.step_back(edit self) { @player_goal = @player_feet + step_length }
+
+pub fn Rally.step_in(edit self) {
+  @player_goal = max(@player_feet - step_length, athlete.nearest_stand)
+}
+
+// At either end of its range, the lift or the spin stays as it is.
+pub fn Rally.change_lift(edit self, by: Int) {
+  if Lift.of(@stroke.lift + by) is some(lift) { @stroke.lift = lift }
+}
+
+pub fn Rally.change_spin(edit self, by: Int) {
+  if Spin.of(@stroke.spin + by) is some(spin) { @stroke.spin = spin }
+}
+
+pub fn Rally.swing(edit self) {
+  if @swing_age is none { @swing_age = 0 }
+}
+
+pub fn Rally.tick(edit self) {
+  spec hitter = (old @shot).flight.hitter
+  spec arriving = a_tick_later((old @shot).flight)
+
+  // The ball is hit only after its one bounce, within reach, and from where the friends really are.
+  claim if @shot.flight.hitter == hitter {
+    @shot.flight == arriving
+  } else {
+    arriving.is_playable()
+      and @shot.flight.launch.at == arriving.ball.at
+      and athlete.can_reach(@shot.flight.hitter, @feet(@shot.flight.hitter), arriving.ball.at)
+      and @shot.player_feet == @player_feet
+      and @shot.partner_feet == @partner_feet
+  }
+
+  // A good return is counted once, as its flight stops, and no other shot is.
+  claim if not (old self).is_over()
+      and not (old @is_feed)
+      and arriving.is_good()
+      and (@is_over() or @shot.flight.hitter != hitter) {
+    @returns == old @returns + [Shot { ..old @shot, flight: arriving }]
+  } else {
+    @returns == old @returns
+  }
+
+  claim @partner_feet == old @partner_feet
+    or @partner_feet == partner.chase(old @partner_feet, arriving)
+
+  if not @is_over() { @play() }
+  if @swing_age is some(age) {
+    @swing_age = if age + 1 < swing_length { age + 1 } else { none }
+  }
+}
+
+fn a_tick_later(start: Flight) -> Flight {
+  var flight = start
+  flight.advance()
+  flight
+}
+
+pub fn Rally.feet(self, side: Side) -> Int {
+  if side is :player { @player_feet } else { @partner_feet }
+}
+
+// Where the player will stand after this many more ticks, if no key is pressed.
+pub fn Rally.player_feet_after(self, ticks: Size) -> Int {
+  athlete.run(@player_feet, @player_goal, player_speed * ticks)
+}
+
+fn Rally.play(edit self) {
+  @shot.flight.advance()
+  @player_feet = @player_feet_after(1)
+  receiver = @shot.flight.hitter.other()
+  if receiver is :partner { @partner_feet = partner.chase(@partner_feet, @shot.flight) }
+
+  if @is_over() { return @count_return() }
+  if not @shot.flight.is_playable() { return }
+  if not athlete.can_reach(receiver, @feet(receiver), @shot.flight.ball.at) { return }
+  match receiver {
+    :player => @player_hits()
+    :partner => @partner_hits()
+  }
+}
+
+fn Rally.player_hits(edit self) {
+  @was_in_reach = true
+  age = @swing_age else return
+  timing = Timing.of(age - sweet_tick) else return
+  @timing = timing
+  from = @shot.flight.ball.at
+  launch = @stroke.launch(:player, from, stroke.depth_for(timing, from.x))
+  @hit(@stroke, Flight(:player, launch, @wind))
+}
+
+// The wind changes only here, so that the player has a whole flight in which to read it.
+fn Rally.partner_hits(edit self) {
+  @wind = Wind.of(@wind + @gusts.between(-2, 2)) else @wind
+  @was_stretched = partner.is_stretched(@partner_feet, @shot.flight)
+  wanted = partner.wanted_stand(@partner_feet, @player_feet, @was_stretched)
+  reply = partner.reply(@shot.flight.ball.at, wanted, @wind)
+  @hit(reply.stroke, reply.flight)
+}
+
+fn Rally.hit(edit self, chosen: Stroke, take flight: Flight) {
+  @count_return()
+  @shot = Shot { flight, stroke: chosen, player_feet: @player_feet, partner_feet: @partner_feet }
+  (@is_feed, @was_in_reach) = (false, false)
+}
+
+fn Rally.count_return(edit self) {
+  if not @is_feed and @shot.flight.is_good() { @returns.push(@shot) }
+}

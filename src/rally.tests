@@ -1,0 +1,91 @@
+import ./court { meter }
+
+fn play_out(edit rally: Rally) {
+  while not rally.is_over() { rally.tick() }
+}
+
+// Plays on until a swing would be this many ticks early.
+fn wait_for_ball(edit rally: Rally, early: Int = 0) {
+  var ahead = copy rally, ticks = 0
+  while not ahead.was_in_reach {
+    if ahead.is_over() { panic("the ball never comes within reach") }
+    ahead.tick()
+    ticks += 1
+  }
+
+  for _ in 0..(ticks - 1 - sweet_tick - early) { rally.tick() }
+}
+
+fn play_until_hit_by(edit rally: Rally, side: Side) {
+  while rally.shot.flight.hitter != side and not rally.is_over() { rally.tick() }
+}
+
+test "the feed comes to the player, and isn't a return" {
+  var rally = Rally(1)
+  play_out(edit rally)
+  expect rally.was_in_reach and rally.shot.flight.is_good() and rally.returns.is_empty()
+}
+
+test "a swing meets the ball from 7 ticks early to 7 ticks late" {
+  early = each(-7..=7)
+  var rally = Rally(1)
+  wait_for_ball(edit rally, early)
+  rally.swing()
+  play_until_hit_by(edit rally, :player)
+  expect rally.timing == early and rally.shot.flight.hitter == :player
+}
+
+test "a swing that's too early misses, and another can't start until it's over" {
+  var rally = Rally(1)
+  wait_for_ball(edit rally, 30)
+  rally.swing()
+  for _ in 0..20 { rally.tick() }
+  rally.swing()
+  play_out(edit rally)
+  expect rally.timing is none
+}
+
+test "each friend's return is counted when its flight is over" {
+  var rally = Rally(1)
+  wait_for_ball(edit rally)
+  rally.swing()
+  play_until_hit_by(edit rally, :player)
+  expect rally.returns.is_empty()
+  play_until_hit_by(edit rally, :partner)
+  expect rally.returns.size == 1 and rally.partner_feet > 3 * meter
+  play_out(edit rally)
+  expect rally.returns.map(shot => shot.flight.hitter) == [:player, :partner]
+}
+
+test "a shot that bounces twice isn't counted" {
+  var rally = Rally(1)
+  rally.change_lift(5)
+  rally.change_spin(-3)
+  wait_for_ball(edit rally, -5)
+  rally.swing()
+  play_out(edit rally)
+  expect rally.shot.flight.ending == :second_bounce and rally.returns.is_empty()
+}
+
+test "a press is one step, and the player can't walk into the table" {
+  var rally = Rally(1)
+  rally.step_back()
+  for _ in 0..20 { rally.tick() }
+  expect rally.player_feet == 290 * cm
+  for _ in 0..40 {
+    rally.step_in()
+    rally.tick()
+  }
+
+  expect rally.player_feet == 170 * cm
+}
+
+test "the lift and the spin stop at the ends of their ranges" {
+  var rally = Rally(1)
+  for _ in 0..12 {
+    rally.change_lift(1)
+    rally.change_spin(-1)
+  }
+
+  expect rally.stroke == Stroke { lift: 9, spin: -3 }
+}
