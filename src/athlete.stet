@@ -9,8 +9,11 @@ pub const nearest_stand = court.table_end + 33 * cm
 pub const reach_ahead = 50 * cm
 pub const reach_behind = 30 * cm
 pub const lowest_reach = 35 * cm
-pub const highest_reach = 155 * cm
+pub const highest_reach = 140 * cm
 pub const waist = 95 * cm
+
+// How far ahead of the feet the ball is best met. It leaves room to be half a step out either way.
+pub const ideal_lead = 15 * cm
 
 // Returns the position after one tick of running toward the goal.
 pub fn run(feet: Int, goal: Int, speed: Size) -> Int {
@@ -39,7 +42,7 @@ pub fn best_stand(start: Flight) -> Int? {
     distance = flight.hitter.other().outward(flight.ball.at.x)
     is_dropping = flight.ball.speed_y <= 0 and flight.ball.at.y <= waist
     if flight.is_playable() and is_dropping and distance + reach_ahead >= nearest_stand {
-      return distance + reach_ahead
+      return max(distance + ideal_lead, nearest_stand)
     }
 
     flight.advance()

@@ -18,11 +18,11 @@ test "reach has four edges, on either side of the table" {
   side = each(Side.all)
   for (distance, y, is_reached) in [
     (450, 35, true),
-    (530, 155, true),
+    (530, 140, true),
     (449, 95, false),
     (531, 95, false),
     (500, 34, false),
-    (500, 156, false),
+    (500, 141, false),
     (-500, 95, false),
   ] {
     expect can_reach(side, 5 * meter, Point { x: side.outward(distance * cm), y: y * cm })

@@ -4,7 +4,7 @@ import ./court { Obstacle, Point, Side }
 pub const ticks_per_second = 50
 
 // Topspin is positive, and backspin is negative.
-pub type Spin = Int where -3 <= it <= 6
+pub type Spin = Int where -3 <= it <= 8
 
 // In meters a second. A positive wind blows from the player toward the partner.
 pub type Wind = Int where -5 <= it <= 5

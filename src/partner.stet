@@ -5,8 +5,8 @@ import ./court { Point, cm, meter }
 import ./flight { Flight }
 import ./stroke { Stroke }
 
-// This is 1.2 m a second.
-pub const speed = 24_000
+// This is 0.75 m a second, which is a long step in the time that a shot takes.
+pub const speed = 15_000
 
 // How many ticks the partner watches a new shot before moving.
 const reaction_time = 15
@@ -61,7 +61,7 @@ pub fn reply(from: Point, wanted: Int, wind: Wind) -> Reply {
 
   var best = Stroke { lift: 7, spin: 5 }, best_depth = stroke.sweet_depth, least_cost: Int? = none
   for lift in 1..=9 {
-    for spin in -3..=6 {
+    for spin in -3..=8 {
       candidate = Stroke { lift, spin }
       (depth, stand) = first_good_aim(candidate, from, wind) else continue
 

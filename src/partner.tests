@@ -37,7 +37,7 @@ test "a stretched partner drops the ball short" {
 }
 
 test "from anywhere out to 40 m, in any wind, the reply is playable near the wanted stand" {
-  (wind, height) = (each(-5, -2, 0, 2, 5), each(35, 76, 95, 155))
+  (wind, height) = (each(-5, -2, 0, 2, 5), each(35, 76, 95, 140))
   for distance in 120..=4000 by 47 {
     wanted = distance * cm + athlete.reach_ahead
     from = Point { x: distance * cm, y: height * cm }

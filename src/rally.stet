@@ -148,9 +148,7 @@ fn Rally.player_hits(edit self) {
   age = @swing_age else return
   timing = Timing.of(age - sweet_tick) else return
   @timing = timing
-  from = @shot.flight.ball.at
-  launch = @stroke.launch(:player, from, stroke.depth_for(timing, from.x))
-  @hit(@stroke, Flight(:player, launch, @wind))
+  @hit(@stroke, @stroke.hit_by_player(@shot.flight.ball.at, timing, @wind))
 }
 
 // The wind changes only here, so that the player has a whole flight in which to read it.

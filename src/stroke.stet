@@ -1,6 +1,7 @@
 // Turns a choice of lift and spin, and the timing of a swing, into a flying ball.
-import ./ball { Ball, Spin }
+import ./ball { Ball, Spin, Wind }
 import ./court { Point, Side, cm }
+import ./flight { Flight }
 
 pub type Lift = Int where 1 <= it <= 9
 
@@ -38,4 +39,8 @@ pub fn Stroke.launch(self, hitter: Side, from: Point, depth: Int) -> Ball {
     speed_y: rising_speed + pull / 2,  // A tick applies the pull before it moves the ball.
     spin: @spin,
   }
+}
+
+pub fn Stroke.hit_by_player(self, from: Point, timing: Timing, wind: Wind) -> Flight {
+  Flight(:player, @launch(:player, from, depth_for(timing, from.x)), wind)
 }

@@ -1,5 +1,4 @@
 import ./court { meter }
-import ./flight { Flight }
 
 // Returns the flight up to its first bounce, or to its end if it has none.
 fn to_bounce(hitter: Side, launch: Ball, wind: ball.Wind = 0) -> Flight {
@@ -15,7 +14,7 @@ fn swing_from(distance: Int, stroke: Stroke, timing: Timing = 0, wind: ball.Wind
 
 test "from near the table, every lift and spin lands where it's aimed" {
   side = each(Side.all)
-  stroke = Stroke { lift: each(1..=9), spin: each(-3..=6) }
+  stroke = Stroke { lift: each(1..=9), spin: each(-3..=8) }
   from = Point { x: side.outward(2 * meter), y: each(40 * cm, 150 * cm) }
   flight = to_bounce(side, stroke.launch(side, from, sweet_depth))
   expect flight.is_good()

@@ -1,0 +1,66 @@
+// A player for tests, who goes by the coach's advice and has only the keys' moves.
+import random
+import ./coach
+import ./court { cm }
+import ./rally { Rally }
+import ./stroke { Stroke }
+
+pub type Move = step_back | step_in | more_lift | less_lift | more_spin | less_spin | swing
+
+// `step` is how far it tries to draw the partner back with each shot, and `wobble` is the standard
+// deviation of its timing, in ticks.
+pub type Bot { step: Int, wobble: F64, rng: random.Rng, plan: Stroke? = none, early: Int = 0 }
+
+pub fn Bot.new(step: Int, wobble: F64 = 0.0, seed: Int = 0) -> Bot {
+  Bot { step, wobble, rng: random.new(seed) }
+}
+
+pub fn Bot.next_move(edit self, game: Rally) -> Move? {
+  if game.shot.flight.hitter is :player { @plan = none }
+  if coach.approach(game) is some(meeting) and meeting.ticks <= @early { return :swing }
+  stand = try coach.stand(game)
+  if stand - game.player_goal > 30 * cm { return :step_back }
+  if game.player_goal - stand > 30 * cm { return :step_in }
+
+  if @plan is none and game.player_feet == game.player_goal { @choose(game) }
+  plan = try @plan
+  if plan.lift != game.stroke.lift {
+    return if plan.lift > game.stroke.lift { :more_lift } else { :less_lift }
+  }
+
+  if plan.spin == game.stroke.spin { return none }
+  if plan.spin > game.stroke.spin { :more_spin } else { :less_spin }
+}
+
+fn Bot.choose(edit self, game: Rally) {
+  slip = (@wobble * @rng.normal()).round().to_int() else panic("the wobble isn't a number")
+  var least_cost = Int.max_value()
+  for lift in 1..=9 {
+    for spin in -3..=8 {
+      stroke = Stroke { lift, spin }
+      shot = coach.preview(game, stroke) else continue
+      stand = shot.stand else continue
+      cost = (stand - game.partner_feet - @step).abs() - shot.safe.size * 15 * cm
+      if cost < least_cost {
+        (@plan, @early, least_cost) = (stroke, shot.timing + slip, cost)
+      }
+    }
+  }
+}
+
+pub fn make_move(edit game: Rally, move: Move) {
+  match move {
+    :step_back => game.step_back()
+    :step_in => game.step_in()
+    :more_lift => game.change_lift(1)
+    :less_lift => game.change_lift(-1)
+    :more_spin => game.change_spin(1)
+    :less_spin => game.change_spin(-1)
+    :swing => game.swing()
+  }
+}
+
+pub fn Bot.play_tick(edit self, edit game: Rally) {
+  if @next_move(game) is some(move) { make_move(edit game, move) }
+  game.tick()
+}

@@ -1,0 +1,60 @@
+// What the screen tells the player about the ball that's coming, and about the shot they've chosen.
+// None of this changes the rally.
+import ./athlete
+import ./court { Point }
+import ./flight { Flight }
+import ./rally { Rally }
+import ./stroke { Stroke, Timing }
+
+// A swing that starts in `ticks` ticks is perfectly timed, and meets the ball `at` this point.
+pub data Approach { ticks: Int, at: Point }
+
+// `safe` has the timings at which the chosen stroke would be playable, from late to early. `flight`
+// is the whole shot at the middle one of those, and `stand` is where that would send the partner.
+pub data Preview { safe: List<Timing>, timing: Timing, flight: Flight, stand: Int? }
+
+fn is_incoming(game: Rally) -> Bool { game.shot.flight.hitter is :partner and not game.is_over() }
+
+// Where the player should stand for the ball that's coming.
+pub fn stand(game: Rally) -> Int? {
+  if is_incoming(game) { athlete.best_stand(game.shot.flight) } else { none }
+}
+
+// Returns none if the ball won't come within reach unless the player moves.
+pub fn approach(game: Rally) -> Approach? {
+  if not is_incoming(game) { return none }
+  var flight = game.shot.flight, ticks = 0
+  while flight.ending is none {
+    flight.advance()
+    feet = game.player_feet_after(ticks + 1)
+    if flight.is_playable() and athlete.can_reach(:player, feet, flight.ball.at) {
+      return Approach { ticks: ticks - rally.sweet_tick, at: flight.ball.at }
+    }
+
+    ticks += 1
+  }
+
+  none
+}
+
+// If the player isn't placed to meet the ball yet, this is the shot from where they should be.
+pub fn preview(game: Rally, chosen: Stroke) -> Preview? {
+  from = if approach(game) is some(meeting) {
+    meeting.at
+  } else {
+    Point { x: athlete.ideal_lead - (try stand(game)), y: athlete.waist }
+  }
+
+  var safe = List<Timing>()
+  for timing in -7..=7 {
+    if athlete.best_stand(chosen.hit_by_player(from, timing, game.wind)) is not none {
+      safe.push(timing)
+    }
+  }
+
+  timing = if safe.is_empty() { 0 } else { safe[safe.size / 2] }
+  var flight = chosen.hit_by_player(from, timing, game.wind)
+  partner_stand = athlete.best_stand(flight)
+  while flight.ending is none { flight.advance() }
+  Preview { safe, timing, flight, stand: partner_stand }
+}

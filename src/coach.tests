@@ -1,0 +1,69 @@
+import ./bot { Bot, Move }
+import ./court { cm, meter }
+
+fn play_until(edit game: Rally, edit player: Bot, is_done: fn(Rally) -> Bool) {
+  while not is_done(game) {
+    if game.is_over() { panic("the rally ended") }
+    player.play_tick(edit game)
+  }
+}
+
+test "a swing at the advised moment flies as the preview showed" {
+  var game = Rally(1)
+  game.change_spin(each(0, 3))
+  if each(false, true) { game.step_in() }
+  shown = preview(game, game.stroke) else panic("there's no preview")
+  while approach(game) is some(meeting) and meeting.ticks > shown.timing { game.tick() }
+  game.swing()
+  while game.shot.flight.hitter is :partner and not game.is_over() { game.tick() }
+  expect game.timing == shown.timing and game.shot.flight.launch == shown.flight.launch
+  expect stand(game) is none and preview(game, game.stroke) is none
+}
+
+test "a step at a time takes the partner out of the hall and across the lot" {
+  var game = Rally(each(0..8)), player = Bot(120 * cm)
+  play_until(edit game, edit player, now => now.partner_feet > 30 * meter)
+  expect game.player_feet > 25 * meter
+}
+
+test "short returns bring both friends back in" {
+  var game = Rally(1), coaxer = Bot(120 * cm), dropper = Bot(-150 * cm)
+  play_until(edit game, edit coaxer, now => now.partner_feet > 15 * meter)
+  play_until(edit game, edit dropper, now => now.gap() < 10 * meter)
+  expect game.partner_feet < court.front_door
+}
+
+test "asking for too much at once ends the rally indoors" {
+  var game = Rally(1), player = Bot(6 * meter)
+  for _ in 0..20_000 { player.play_tick(edit game) }
+  expect game.is_over() and game.partner_feet < court.front_door
+}
+
+// The bot plays, with these stray moves mixed in so that it meets the ball in odd places.
+test "the partner's return always lands where the player can get to it" (
+  seed: u8,
+  strays: List<(u8, Move)>,
+) {
+  var game = Rally(seed), player = Bot(150 * cm, 1.5, seed)
+  for (pause, move) in strays.first_items(40) {
+    bot.make_move(edit game, move)
+    for _ in 0..Int(pause) * 2 {
+      player.play_tick(edit game)
+      flight = game.shot.flight
+      if flight.hitter is :partner and flight.age == 0 { expect can_get_to(game) }
+    }
+  }
+}
+
+// Whether a player who takes half a second to react then reaches the ball.
+fn can_get_to(start: Rally) -> Bool {
+  var game = start
+  goal = stand(game) else return false
+  while not game.was_in_reach and not game.is_over() {
+    if game.shot.flight.age > 25 and goal - game.player_goal > 30 * cm { game.step_back() }
+    if game.shot.flight.age > 25 and game.player_goal - goal > 30 * cm { game.step_in() }
+    game.tick()
+  }
+
+  game.was_in_reach
+}
