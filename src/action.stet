@@ -1,12 +1,15 @@
 // Draws what moves: the two friends, the ball and its arcs.
 import extra/tui { Color }
 import ./camera { Lens }
+import ./coach { Preview }
 import ./court { Point, Side, cm }
 import ./picture { Picture }
 import ./rally { Rally }
 
 pub const ball_color: Color = :rgb(255, 170, 40)
 pub const bad_color: Color = :rgb(255, 96, 96)
+pub const good_color: Color = :rgb(110, 220, 120)
+const guide_color: Color = :rgb(120, 170, 150)
 const trail_color: Color = :rgb(200, 140, 70)
 const skin: Color = :rgb(232, 184, 146)
 const trousers: Color = :rgb(176, 184, 204)
@@ -81,7 +84,8 @@ fn pose_of(game: Rally, side: Side) -> Pose {
 }
 
 // Once the rally is over, this shows the whole of its last flight, and where that ended.
-pub fn draw(edit picture: Picture, lens: Lens, game: Rally) {
+pub fn draw(edit picture: Picture, lens: Lens, game: Rally, preview: Preview?) {
+  if preview is some(shot) { draw_guide(edit picture, lens, game, shot) }
   for side in Side.all {
     draw_friend(edit picture, lens, side, game.feet(side), pose_of(game, side))
   }
@@ -92,6 +96,43 @@ pub fn draw(edit picture: Picture, lens: Lens, game: Rally) {
     draw_mark(edit picture, lens, flight.ball.at, "✕", bad_color)
   } else {
     draw_arc(edit picture, lens, flight.arc().last_items(trail_ticks), trail_color)
-    draw_mark(edit picture, lens, flight.ball.at, "●", ball_color)
+    is_time = preview is some(shot)
+      and coach.approach(game) is some(meeting)
+      and shot.safe.any(timing => timing == meeting.ticks)
+    draw_mark(
+      edit picture,
+      lens,
+      flight.ball.at,
+      "●",
+      if is_time { good_color } else { ball_color },
+    )
+  }
+
+  if game.was_stretched and flight.hitter is :partner and flight.age < 60 {
+    draw_mark(
+      edit picture,
+      lens,
+      Point { x: game.partner_feet, y: 205 * cm },
+      "Oof!",
+      shirt(:partner),
+    )
+  }
+}
+
+// Dots the chosen shot's arc, and marks on the ground where each friend would need to stand.
+fn draw_guide(edit picture: Picture, lens: Lens, game: Rally, shot: Preview) {
+  color = if shot.stand is none { bad_color } else { guide_color }
+  for tick, point in shot.flight.arc() {
+    if tick % 4 == 0 { picture.dot(lens.dot_x(point.x), lens.dot_y(point.y), color) }
+  }
+
+  if coach.stand(game) is some(stand) {
+    picture.write(lens.column(-stand), lens.ground_row(), "▲", shirt(:player))
+  }
+
+  if shot.stand is some(stand) {
+    picture.write(lens.column(stand), lens.ground_row(), "△", shirt(:partner))
+  } else {
+    draw_mark(edit picture, lens, shot.flight.ball.at, "!", bad_color)
   }
 }

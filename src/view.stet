@@ -5,6 +5,8 @@ import ./action
 import ./app { App }
 import ./ball
 import ./camera { Lens }
+import ./coach
+import ./dashboard
 import ./picture { Picture }
 import ./scenery
 
@@ -12,15 +14,16 @@ const least_columns = 64
 const least_rows = 18
 
 const help = """
-  Keep the rally going, and coax your partner back: out of the hall and across the parking lot.
+  Keep the rally going, and coax your partner back a step at a time: out of the hall and across the parking lot.
 
-  ← →     move
-  Space   swing
-  ↑ ↓     lift: over the net, under the rafters
-  A D     spin: topspin sends the ball further
-  P Q     pause, quit
+  ← →    Get to the ▲ before the ball does.
+  Space  Swing as the ● crosses the meter's solid bar.
+  ↑ ↓    Lift: clear the net, and mind the rafters.
+  A D    Spin: topspin carries the ball further.
 
-  Space to play
+  Your partner can manage a meter or two at a time, and follows a short ball back in.
+
+  Space to play, P to pause, Q to quit
   """
 
 // This runs again after every key or timer, so the state changes only inside a handler.
@@ -64,16 +67,19 @@ fn press_in_rally(edit app: App, key: tui.Key) -> Bool {
 }
 
 fn show_screen(app: App) {
+  preview = coach.preview(app.rally, app.rally.stroke)
+  dashboard.show_score(app)
   ui.canvas((edit frame) => {
     var picture = Picture(frame.columns, frame.rows)
     lens = Lens { camera: app.camera, columns: frame.columns, rows: frame.rows }
     scenery.draw(edit picture, lens)
-    action.draw(edit picture, lens, app.rally)
+    action.draw(edit picture, lens, app.rally, preview)
     picture.paint(edit frame)
   })
 
+  dashboard.show_controls(app, preview)
   if app.screen is :help {
-    ui.overlay(:center, width: :fixed(58), () => {
+    ui.overlay(:center, width: :fixed(60), () => {
       ui.panel("The Longest Rally", padding: (1, 0), () => ui.text(help))
     })
   }

@@ -90,3 +90,39 @@ test "a late Space doesn't start a new rally, and a new rally keeps the record" 
   expect not game.press(" ").contains("✕")
   expect game.app.rally.gap() == 480 * cm and game.app.record == record
 }
+
+test "the dashboard shows the stroke, and what it would do" {
+  var game = Game(each((64, 18), (80, 24)))
+  text = game.press(" dd{down}")
+  expect text.contains("4.8 m apart   0 returns   record 0.0 m") and not text.contains("wind")
+  expect text.contains("lift ■■■······ 3") and text.contains("spin ···|■■······ topspin 2")
+  expect text.contains("This shot draws your partner") and text.contains("▲") and text.contains("△")
+  expect not text.contains("…")
+}
+
+test "a swing while the marker is on the solid bar makes a return, and a record follows" {
+  var game = Game()
+  _ = game.press(" ")
+  while not game.screen().contains("██●██") { game.wait(1) }
+  _ = game.press(" ")
+  while not game.app.rally.is_over() { game.wait(1) }
+  expect game.screen().contains("2 returns   record 4.8 m ★")
+}
+
+test "a player who is out of place is told which way to move" {
+  var game = Game()
+  _ = game.press(" ")
+  for _ in 0..3 {
+    _ = game.press(left)
+    game.wait(9)
+  }
+
+  expect game.screen().contains("Move in to the ▲")
+}
+
+test "the wind is shown once the partner is outdoors" {
+  var game = Game()
+  _ = game.press(" ")
+  game.skip_until(Bot(meter), app => app.rally.partner_feet > 12 * meter and app.rally.wind == -2)
+  expect game.screen().contains("wind ←←")
+}

@@ -1,0 +1,113 @@
+// The lines above and below the scene: the score, the wind, the chosen stroke and the swing meter.
+import extra/term_ui as ui
+import extra/tui { Color, Run, Style }
+import ./action
+import ./app { App }
+import ./coach { Preview }
+import ./court
+import ./rally { Rally }
+import ./stroke { Stroke }
+import ./words
+
+// The meter has a column for each tick, from this many before a perfect swing.
+const meter_lead = 44
+
+pub fn muted(text: Str) -> Run { Run { text, style: Style { dim: true } } }
+
+pub fn strong(text: Str, color: Color = :usual) -> Run {
+  Run { text, style: Style { color, bold: true } }
+}
+
+pub fn line(take runs: List<Run>) { ui.styled_text(runs, wraps: false, align: :center) }
+
+pub fn show_score(app: App) {
+  game = app.rally
+  var runs: List<Run> = [
+    strong(words.meters(game.gap())),
+    muted(" apart   "),
+    strong("{game.returns.size}"),
+    muted(if game.returns.size == 1 { " return   record " } else { " returns   record " }),
+  ]
+
+  record = words.meters(app.record.distance)
+  is_new = app.record.distance > app.record_to_beat
+  runs.push(if is_new { strong("{record} ★", action.ball_color) } else { strong(record) })
+  if court.is_outdoors(game.partner_feet) or court.is_outdoors(-game.player_feet) {
+    arrows = (if game.wind > 0 { "→" } else { "←" }).repeat(game.wind.abs())
+    runs.push(muted("   wind "))
+    runs.push(strong((if game.wind == 0 { "calm" } else { "{arrows}" }).pad_end(5), :cyan))
+  }
+
+  line(runs)
+}
+
+pub fn show_controls(app: App, preview: Preview?) {
+  line(swing_meter(app.rally, preview))
+  line(stroke_gauges(app.rally.stroke))
+  line([commentary(app.rally, preview)])
+  line([
+    muted(
+      if app.rally.is_over() {
+        "Space new rally   P help   Q quit"
+      } else {
+        "←→ move   Space swing   ↑↓ lift   A D spin   P pause"
+      }
+    ),
+  ])
+}
+
+// A marker slides along the meter as the ball comes. A swing meets the ball anywhere in the bar,
+// and lands it where the bar is solid.
+fn swing_meter(game: Rally, preview: Preview?) -> List<Run> {
+  shot = preview else return [muted(" ")]
+  meeting = coach.approach(game) else {
+    is_too_near = coach.stand(game) is some(stand) and stand > game.player_goal
+    advice = if is_too_near { "← ← ←  Move back to the ▲" } else { "Move in to the ▲  → → →" }
+    return [strong(advice, :yellow)]
+  }
+
+  var runs: List<Run> = [muted("swing ")]
+  for ticks in reverse -rally.sweet_tick..=meter_lead {
+    runs.push(
+      if ticks == min(meeting.ticks, meter_lead) {
+        strong("●", action.ball_color)
+      } else if ticks > rally.sweet_tick {
+        muted("·")
+      } else if shot.safe.any(timing => timing == ticks) {
+        strong("█", action.good_color)
+      } else {
+        strong("░", action.bad_color)
+      }
+    )
+  }
+
+  runs
+}
+
+fn stroke_gauges(stroke: Stroke) -> List<Run> {
+  (back, top) = (max(-stroke.spin, 0), max(stroke.spin, 0))
+  [
+    muted("lift "),
+    strong("■".repeat(stroke.lift), :cyan),
+    muted("·".repeat(9 - stroke.lift)),
+    strong(" {stroke.lift}"),
+    muted("     spin {"·".repeat(3 - back)}"),
+    strong("{"■".repeat(back)}|{"■".repeat(top)}", :cyan),
+    muted("·".repeat(8 - top)),
+    strong(" {words.spin(stroke.spin).pad_end(10)}"),
+  ]
+}
+
+fn commentary(game: Rally, preview: Preview?) -> Run {
+  if words.ending(game) is some(ending) { return strong(ending, action.bad_color) }
+  if preview is some(shot) {
+    color: Color = if shot.stand is none { action.bad_color } else { :usual }
+    return strong(words.outlook(shot, game.partner_feet), color)
+  }
+
+  if game.shot.flight.hitter is :player and game.timing is some(timing) {
+    return strong("{words.timing(timing)}!")
+  }
+
+  muted(" ")
+}

@@ -1,0 +1,76 @@
+// What the game says about distances, shots and the end of a rally.
+import ./coach { Preview }
+import ./court { cm, meter }
+import ./flight { Ending }
+import ./rally { Rally }
+import ./stroke { Timing }
+
+// Rounds down, so that a record never reads as more than was played.
+pub fn meters(length: Int) -> Text {
+  require length >= 0
+
+  "{length / meter}.{length % meter / (10 * cm)} m"
+}
+
+pub fn spin(amount: Int) -> Text {
+  if amount > 0 {
+    "topspin {amount}"
+  } else if amount < 0 {
+    "backspin {-amount}"
+  } else {
+    "no spin"
+  }
+}
+
+table fault(ending: Ending) -> Str {
+  :crashed(:net)        => "hits the net"
+  :crashed(:table_edge) => "hits the table's edge"
+  :crashed(:rafter)     => "hits a rafter"
+  :crashed(:wall)       => "hits the wall above the door"
+  :crashed(:roof)       => "hits the roof"
+  :crashed(:ground)     => "misses the table"
+  :own_half             => "falls short of the net"
+  :second_bounce        => "bounces twice"
+}
+
+pub table timing(ticks_early: Timing) -> Str {
+  -7..=-5 => "Very late"
+  -4..=-2 => "A little late"
+  -1..=1  => "Sweet"
+  2..=4   => "A little early"
+  else    => "Very early"
+}
+
+// What the chosen shot would do to a partner who stands here.
+pub fn outlook(shot: Preview, partner_feet: Int) -> Text {
+  stand = shot.stand
+    else return "This shot {fault(shot.flight.ending else panic("a preview is a whole flight"))}."
+
+  change = stand - partner_feet
+  if change.abs() < 10 * cm { return "This shot keeps your partner where they are." }
+  if change > 0 { return "This shot draws your partner {meters(change)} back." }
+  "This shot brings your partner {meters(-change)} in."
+}
+
+// Why the rally ended, or none if it hasn't.
+pub fn ending(game: Rally) -> Text? {
+  flight = game.shot.flight
+  cause = try flight.ending
+  if flight.is_good() and cause is :crashed(:ground) { return unreturned(game) }
+  if flight.hitter is :partner { return "Your partner's shot {fault(cause)}." }
+  swing = game.timing else panic("the player's shot has a timing")
+  "{if swing.abs() > 1 { "{timing(swing)}, and your" } else { "Your" }} shot {fault(cause)}."
+}
+
+fn unreturned(game: Rally) -> Text {
+  flight = game.shot.flight
+  receiver = flight.hitter.other()
+  is_deep = receiver.outward(flight.ball.at.x) > game.feet(receiver)
+  match receiver {
+    :partner if is_deep => "Too deep! Your partner couldn't get back in time."
+    :partner => "Too short! Your partner couldn't get there in time."
+    :player if game.was_in_reach => "You missed. Swing as the marker crosses the solid bar."
+    :player if is_deep => "It went over you. Get back to the ▲ next time."
+    :player => "It dropped in front of you. Get in to the ▲ next time."
+  }
+}

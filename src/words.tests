@@ -1,0 +1,61 @@
+import ./bot { Bot }
+import ./stroke { Stroke }
+
+expect meters(0) == "0.0 m" and meters(12 * meter + 99 * cm) == "12.9 m"
+
+// Plays the feed with this stroke, this many ticks early, and then stands still.
+fn ending_after(stroke: Stroke, early: Int = 0) -> Text? {
+  var game = Rally(1)
+  game.change_lift(stroke.lift - game.stroke.lift)
+  game.change_spin(stroke.spin)
+  while not game.is_over() {
+    if game.is_feed and coach.approach(game)?.ticks == early { game.swing() }
+    game.tick()
+  }
+
+  ending(game)
+}
+
+fn stands_still(steps_back: Int) -> Text? {
+  var game = Rally(1)
+  for tick in 0..1000 {
+    if tick % 10 == 0 and tick / 10 < steps_back { game.step_back() }
+    game.tick()
+  }
+
+  ending(game)
+}
+
+test "the end of a rally says what went wrong" {
+  expect ending(Rally(1)) is none
+  expect ending_after(Stroke { lift: 4, spin: 8 }) is some(text) and text.starts_with("Too deep!")
+  expect ending_after(Stroke { lift: 9, spin: -3 }, -5) == "Very late, and your shot bounces twice."
+  expect stands_still(0) is some(missed) and missed.starts_with("You missed.")
+  expect stands_still(4) is some(short) and short.contains("in front of you")
+}
+
+test "a player who runs in under the ball is told that it went over them" {
+  var game = Rally(1), player = Bot(meter)
+  while game.returns.size < 21 and not game.is_over() { player.play_tick(edit game) }
+  while not game.is_over() {
+    if game.player_feet > 6 * meter { game.step_in() }
+    game.tick()
+  }
+
+  expect ending(game) is some(text) and text.contains("over you")
+}
+
+fn first_outlook(stroke: Stroke, partner_feet: Int) -> Text {
+  outlook(coach.preview(Rally(1), stroke) else panic("there's no preview"), partner_feet)
+}
+
+test "the outlook says which way the partner would go, or what the ball would hit" {
+  plain = Stroke { lift: 4, spin: 0 }
+  expect first_outlook(plain, 2 * meter).ends_with(" m back.")
+  expect first_outlook(plain, 5 * meter).ends_with(" m in.")
+
+  var game = Rally(1), player = Bot(meter)
+  while game.returns.size < 51 and not game.is_over() { player.play_tick(edit game) }
+  lob = coach.preview(game, Stroke { lift: 9, spin: 0 }) else panic("there's no preview")
+  expect outlook(lob, game.partner_feet) == "This shot hits the wall above the door."
+}
