@@ -64,6 +64,12 @@ pub fn draw_arc(edit picture: Picture, lens: Lens, points: [Point], color: Color
   }
 }
 
+pub fn draw_dotted_arc(edit picture: Picture, lens: Lens, points: [Point], color: Color) {
+  for at in 0..points.size by 4 {
+    picture.dot(lens.dot_x(points[at].x), lens.dot_y(points[at].y), color)
+  }
+}
+
 pub fn draw_mark(edit picture: Picture, lens: Lens, at: Point, mark: Str, color: Color) {
   picture.write(lens.column(at.x), lens.row(at.y), mark, color)
 }
@@ -122,10 +128,7 @@ pub fn draw(edit picture: Picture, lens: Lens, game: Rally, preview: Preview?) {
 // Dots the chosen shot's arc, and marks on the ground where each friend would need to stand.
 fn draw_guide(edit picture: Picture, lens: Lens, game: Rally, shot: Preview) {
   color = if shot.stand is none { bad_color } else { guide_color }
-  for tick, point in shot.flight.arc() {
-    if tick % 4 == 0 { picture.dot(lens.dot_x(point.x), lens.dot_y(point.y), color) }
-  }
-
+  draw_dotted_arc(edit picture, lens, shot.flight.arc(), color)
   if coach.stand(game) is some(stand) {
     picture.write(lens.column(-stand), lens.ground_row(), "▲", shirt(:player))
   }

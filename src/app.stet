@@ -7,7 +7,8 @@ import ./record { Record }
 // wrong, so the ball lies dead for this many ticks.
 const time_to_look = 40
 
-pub type Screen = help | playing
+// The record screen holds the position of the shot that it's showing.
+pub type Screen = help | playing | record(Size)
 
 pub type App {
   pub rally: Rally,
@@ -18,6 +19,7 @@ pub type App {
   seed: Int,
   ticks_since_end: Int = 0,
 }
+  claim if @screen is :record(shown) { shown == 0 or shown < @record.shots.size }
   claim every method { @record.distance >= old @record.distance }
 
 // The seed decides the wind.
@@ -47,7 +49,9 @@ pub fn App.can_start_again(self) -> Bool { @ticks_since_end >= time_to_look }
 
 // Does what Space does: goes back to the game, starts a new rally or swings.
 pub fn App.act(edit self) {
-  if @screen is not :playing {
+  if @screen is :record(_) {
+    @toggle_record()
+  } else if @screen is :help {
     @screen = :playing
   } else if @can_start_again() {
     @seed = @seed +% 1
@@ -59,4 +63,19 @@ pub fn App.act(edit self) {
 
 pub fn App.toggle_help(edit self) {
   @screen = if @screen is :help { :playing } else { :help }
+}
+
+// Leaving the record goes to the pause screen if a ball is in the air, so that it's no surprise.
+pub fn App.toggle_record(edit self) {
+  @screen = match @screen {
+    :record(_) => if @rally.is_over() { :playing } else { :help }
+    :help | :playing => :record(max(@record.shots.size - 1, 0))
+  }
+}
+
+// Shows an earlier or a later shot of the record, if there is one.
+pub fn App.browse_record(edit self, by: Int) {
+  if @screen is :record(shown) and 0 <= shown + by < @record.shots.size {
+    @screen = :record(shown + by)
+  }
 }

@@ -48,9 +48,9 @@ pub fn show_controls(app: App, preview: Preview?) {
   line([
     muted(
       if app.rally.is_over() {
-        "Space new rally   P help   Q quit"
+        "Space new rally   R record   P help   Q quit"
       } else {
-        "←→ move   Space swing   ↑↓ lift   A D spin   P pause"
+        "←→ move  Space swing  ↑↓ lift  A D spin  P pause  R record"
       }
     ),
   ])

@@ -8,6 +8,7 @@ import terminal
 import extra/term_ui as ui
 import ./app { App }
 import ./view
+import ./words
 
 // Keep a table tennis rally going from as far apart as you can.
 data Options is cli.Cli {}
@@ -35,6 +36,10 @@ fn main() -> u8 {
   var app = App(Random.below(1 << 32))
   ending = run_on_screen(edit app) catch e {
     return io.report(1, "rally: can't use the terminal: {e}")
+  }
+
+  if app.record.distance > 0 {
+    Console.print("Your widest exchange was {words.meters(app.record.distance)}.")
   }
 
   match ending {

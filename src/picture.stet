@@ -47,9 +47,11 @@ pub fn Picture.fill(edit self, left: Int, right: Int, top: Int, bottom: Int, col
   }
 }
 
-// `x` counts half columns, and `y` quarter rows.
+// `x` counts half columns, and `y` quarter rows. A cell's dots share one color, so a dot replaces
+// any of another color.
 pub fn Picture.dot(edit self, x: Int, y: Int, color: Color) {
   edit cell = @cells[@index(x.floor_div(2), y.floor_div(4)) else return]
+  if cell.dot_color != color { cell.dots = 0 }
   cell.dots |= dot_bits[y.floor_mod(4)][x.floor_mod(2)]
   cell.dot_color = color
 }

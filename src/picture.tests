@@ -28,3 +28,10 @@ test "what's outside the picture is left out" {
   picture.write(2, 0, "x", :red)
   expect shown(picture) == "█"
 }
+
+test "a dot replaces those of another color in its cell" {
+  var picture = Picture(1, 1)
+  picture.dot(0, 0, :red)
+  picture.dot(1, 3, :blue)
+  expect shown(picture) == "⢀"
+}

@@ -8,6 +8,7 @@ import ./camera { Lens }
 import ./coach
 import ./dashboard
 import ./picture { Picture }
+import ./record_screen
 import ./scenery
 
 const least_columns = 64
@@ -23,7 +24,7 @@ const help = """
 
   Your partner can manage a meter or two at a time, and follows a short ball back in.
 
-  Space to play, P to pause, Q to quit
+  Space to play, P to pause, R for the record, Q to quit
   """
 
 // This runs again after every key or timer, so the state changes only inside a handler.
@@ -34,7 +35,11 @@ pub fn show(edit app: App) {
       ui.text("The game is paused until the terminal is at least {least_columns} by {least_rows}.")
     } else {
       if app.screen is :playing and ui.every("tick", 1s / ball.ticks_per_second) { app.tick() }
-      show_screen(app)
+      if app.screen is :record(shown) {
+        record_screen.show(app.record, shown)
+      } else {
+        show_rally(app)
+      }
     }
   })
 }
@@ -45,6 +50,10 @@ fn press(edit app: App, key: tui.Key) -> Bool {
   match lowered {
     :char('q') => ui.quit()
     :char(' ') | :enter => app.act()
+    :char('r') => app.toggle_record()
+    :escape if app.screen is :record(_) => app.toggle_record()
+    :left if app.screen is :record(_) => app.browse_record(-1)
+    :right if app.screen is :record(_) => app.browse_record(1)
     :char('p') | :char('?') | :escape => app.toggle_help()
     else => return app.screen is :playing and press_in_rally(edit app, lowered)
   }
@@ -66,7 +75,7 @@ fn press_in_rally(edit app: App, key: tui.Key) -> Bool {
   true
 }
 
-fn show_screen(app: App) {
+fn show_rally(app: App) {
   preview = coach.preview(app.rally, app.rally.stroke)
   dashboard.show_score(app)
   ui.canvas((edit frame) => {

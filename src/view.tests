@@ -1,5 +1,6 @@
 import ./bot { Bot }
 import ./court { cm, meter }
+import ./words
 
 // The game on a screen, with no terminal.
 type Game { app: App, session: ui.Session }
@@ -125,4 +126,63 @@ test "the wind is shown once the partner is outdoors" {
   _ = game.press(" ")
   game.skip_until(Bot(meter), app => app.rally.partner_feet > 12 * meter and app.rally.wind == -2)
   expect game.screen().contains("wind ←←")
+}
+
+test "before any exchange, the record says that there's none" {
+  var game = Game()
+  expect game.press("r{left}{right}").contains("No record yet")
+  expect game.press("r").contains("Space to play")
+}
+
+test "the record shows the widest exchange, and steps through the shots that led to it" {
+  var game = Game(each((64, 18), (80, 24)))
+  _ = game.press(" ")
+  game.skip_until(Bot(meter), app => app.rally.returns.size == 10)
+  record = copy game.app.record
+  game.skip_until(Bot(-meter), app => app.rally.returns.size == 16)
+  expect game.app.record.shots.size < 16 and game.app.record.shots.first_items(10) == record.shots
+
+  (count, distance) = (game.app.record.shots.size, words.meters(game.app.record.distance))
+  last = game.press("r")
+  expect last.contains("Widest exchange: {distance}") and last.contains("Return {count} of {count}")
+  expect game.press(right) == last and not last.contains("…")
+  expect game.press(left.repeat(20)).contains("Return 1 of {count}: you, 4.8 m apart")
+  expect game.press(right).contains("Return 2 of {count}: partner")
+
+  age = game.app.rally.shot.flight.age
+  game.wait(5)
+  expect game.press(" ").contains("Space to play") and game.app.rally.shot.flight.age == age
+}
+
+type Input = left | right | up | down | a | d | space | p | r | escape | wait(u8) | resize(u8, u8)
+
+test "no keys or sizes break the screen" (inputs: List<Input>, has_played: Bool) {
+  var game = Game()
+  _ = game.press(" ")
+  if has_played {
+    game.skip_until(Bot(meter), app => app.rally.returns.size == 3)
+  }
+
+  for input in inputs.first_items(12) {
+    match input {
+      :left => game.session.send_keys(left)
+      :right => game.session.send_keys(right)
+      :up => game.session.send_keys(up)
+      :down => game.session.send_keys(down)
+      :a => game.session.send_keys("a")
+      :d => game.session.send_keys("d")
+      :space => game.session.send_keys(" ")
+      :p => game.session.send_keys("p")
+      :r => game.session.send_keys("r")
+      :escape => game.session.send_event(:key(:escape, :plain))
+      :wait(ticks) => for _ in 0..Int(ticks) { game.app.tick() }
+      :resize(columns, rows) => game.session.resize((Int(columns), Int(rows) / 4))
+    }
+
+    _ = game.screen()
+  }
+
+  game.session.resize((80, 24))
+  text = game.screen()
+  expect text.contains("record") or text.contains("Widest exchange")
 }
