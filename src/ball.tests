@@ -30,7 +30,7 @@ test "the ball doesn't pass through anything, however fast it goes" {
 }
 
 test "a ball goes out through the doorway" {
-  (touch, ball) = first_touch(ball_at(10 * meter, 3 * meter, 30 * cm))
+  (touch, ball) = first_touch(ball_at(10 * meter, 280 * cm, 30 * cm))
   expect touch == :crash(:ground) and ball.at.x > 20 * meter
 }
 

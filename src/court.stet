@@ -30,7 +30,7 @@ pub const net_top = table_top + 15 * cm
 // behind the partner.
 pub const back_door = -13 * meter
 pub const front_door = 11 * meter
-pub const door_top = 310 * cm
+pub const door_top = 285 * cm
 pub const roof_height = 5 * meter
 const wall_thickness = 30 * cm
 

@@ -29,7 +29,7 @@ pub type Rally {
   pub readonly player_feet: Int = starting_stand,
   pub readonly player_goal: Int = starting_stand,
   pub readonly partner_feet: Int = starting_stand,
-  pub readonly stroke: Stroke = Stroke { lift: 4, spin: 0 },
+  pub readonly stroke: Stroke = Stroke { lift: 5, spin: 0 },
   pub readonly swing_age: Size? = none,
   pub readonly timing: Timing? = none,       // of the player's last hit
   pub readonly was_stretched: Bool = false,  // at the partner's last hit

@@ -84,9 +84,9 @@ fn draw_car(edit picture: Picture, lens: Lens, x: Int, paint: Color) {
   prop(edit picture, lens, x, 50, (90, 130), paint)
   prop(edit picture, lens, x, 30, (100, 100), :rgb(26, 34, 52))
   prop(edit picture, lens, x, 70, (35, 80), paint)
+  prop(edit picture, lens, x, 70, (0, 0), :rgb(20, 18, 26))
   for offset in [-lens.figure_columns(50 * cm), lens.figure_columns(50 * cm)] {
     column = lens.column(x) + offset
-    picture.wash(column, column, lens.row(0), lens.row(0), :rgb(16, 16, 20))
     picture.write(column, lens.row(70 * cm), "•", :rgb(200, 170, 110))
   }
 }

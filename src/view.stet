@@ -17,7 +17,7 @@ const least_rows = 18
 const help = """
   Keep the rally going, and coax your partner back a step at a time: out of the hall and across the parking lot.
 
-  ← →    Get to the ▲ before the ball does.
+  ← →    Move to the ▲. Standing back lengthens a shot.
   Space  Swing as the ● crosses the meter's solid bar.
   ↑ ↓    Lift: clear the net, and mind the rafters.
   A D    Spin: topspin carries the ball further.

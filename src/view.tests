@@ -56,9 +56,9 @@ test "the keys move, lift, spin and swing" {
   var game = Game()
   _ = game.press(" {left}{up}wW{down}ddDa")
   expect game.app.rally.player_goal == 290 * cm
-  expect game.app.rally.stroke.lift == 6 and game.app.rally.stroke.spin == 2
+  expect game.app.rally.stroke.lift == 7 and game.app.rally.stroke.spin == 2
   _ = game.press("{right}s ")
-  expect game.app.rally.player_goal == 190 * cm and game.app.rally.stroke.lift == 5
+  expect game.app.rally.player_goal == 190 * cm and game.app.rally.stroke.lift == 6
   expect game.app.rally.swing_age == 0
 }
 
@@ -96,7 +96,7 @@ test "the dashboard shows the stroke, and what it would do" {
   var game = Game(each((64, 18), (80, 24)))
   text = game.press(" dd{down}")
   expect text.contains("4.8 m apart   0 returns   record 0.0 m") and not text.contains("wind")
-  expect text.contains("lift ■■■······ 3") and text.contains("spin ···|■■······ topspin 2")
+  expect text.contains("lift ■■■■····· 4") and text.contains("spin ···|■■······ topspin 2")
   expect text.contains("This shot draws your partner") and text.contains("▲") and text.contains("△")
   expect not text.contains("…")
 }
