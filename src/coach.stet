@@ -1,7 +1,8 @@
 // What the screen tells the player about the ball that's coming, and about the shot they've chosen.
 // None of this changes the rally.
 import ./athlete
-import ./court { Point }
+import ./ball { Wind }
+import ./court { Obstacle, Point }
 import ./flight { Flight }
 import ./rally { Rally }
 import ./stroke { Stroke, Timing }
@@ -11,7 +12,17 @@ pub data Approach { ticks: Int, at: Point }
 
 // `safe` has the timings at which the chosen stroke would be playable, from late to early. `flight`
 // is the whole shot at the middle one of those, and `stand` is where that would send the partner.
-pub data Preview { safe: List<Timing>, timing: Timing, flight: Flight, stand: Int? }
+// If the timing is tight, `hazard` is what a swing just outside it would hit.
+pub data Preview {
+  safe: List<Timing>,
+  timing: Timing,
+  flight: Flight,
+  stand: Int?,
+  hazard: Obstacle?,
+}
+
+// With fewer safe timings than this, another lift may be the better choice.
+const roomy_timings = 8
 
 fn is_incoming(game: Rally) -> Bool { game.shot.flight.hitter is :partner and not game.is_over() }
 
@@ -53,8 +64,29 @@ pub fn preview(game: Rally, chosen: Stroke) -> Preview? {
   }
 
   timing = if safe.is_empty() { 0 } else { safe[safe.size / 2] }
-  var flight = chosen.hit_by_player(from, timing, game.wind)
-  partner_stand = athlete.best_stand(flight)
+  flight = chosen.hit_by_player(from, timing, game.wind)
+  hazard = if safe.size < roomy_timings {
+    hazard_beside(safe, chosen, from, game.wind)
+  } else {
+    none
+  }
+
+  Preview { safe, timing, stand: athlete.best_stand(flight), flight: finished(flight), hazard }
+}
+
+fn hazard_beside(safe: [Timing], chosen: Stroke, from: Point, wind: Wind) -> Obstacle? {
+  for outside in [Int(try safe.first()) - 1, Int(try safe.last()) + 1] {
+    flight = finished(chosen.hit_by_player(from, Timing.of(outside) else continue, wind))
+    if flight.ending is some(:crashed(obstacle)) and obstacle is :net | :rafter | :wall {
+      return obstacle
+    }
+  }
+
+  none
+}
+
+fn finished(start: Flight) -> Flight {
+  var flight = start
   while flight.ending is none { flight.advance() }
-  Preview { safe, timing, flight, stand: partner_stand }
+  flight
 }

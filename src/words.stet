@@ -47,9 +47,16 @@ pub fn outlook(shot: Preview, partner_feet: Int) -> Text {
     else return "This shot {fault(shot.flight.ending else panic("a preview is a whole flight"))}."
 
   change = stand - partner_feet
-  if change.abs() < 10 * cm { return "This shot keeps your partner where they are." }
-  if change > 0 { return "This shot draws your partner {meters(change)} back." }
-  "This shot brings your partner {meters(-change)} in."
+  effect = if change.abs() < 10 * cm {
+    "keeps your partner in place"
+  } else if change > 0 {
+    "draws your partner {meters(change)} back"
+  } else {
+    "brings your partner {meters(-change)} in"
+  }
+
+  warning = if shot.hazard is some(obstacle) { " Mind the {obstacle.name}!" } else { "" }
+  "This shot {effect}.{warning}"
 }
 
 // Why the rally ended, or none if it hasn't.

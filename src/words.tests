@@ -59,3 +59,19 @@ test "the outlook says which way the partner would go, or what the ball would hi
   lob = coach.preview(game, Stroke { lift: 9, spin: 0 }) else panic("there's no preview")
   expect outlook(lob, game.partner_feet) == "This shot hits the wall above the door."
 }
+
+test "a shot that only just clears something says what" {
+  var game = Rally(1), player = Bot(meter), outlooks = ""
+  while game.gap() < 50 * meter and not game.is_over() {
+    player.play_tick(edit game)
+    if game.shot.flight.age > 0 { continue }
+    for lift in 1..=9 {
+      shot = coach.preview(game, Stroke { lift, spin: 4 }) else continue
+      text = outlook(shot, game.partner_feet)
+      expect text.size <= 64 and (shot.safe.size < 8 or not text.contains("Mind"))
+      outlooks.add(text)
+    }
+  }
+
+  for obstacle in ["net", "rafter", "wall"] { expect outlooks.contains("Mind the {obstacle}!") }
+}
