@@ -34,6 +34,13 @@ pub fn Ball.advance(edit self, wind: Wind) -> Touch? {
       and 0 <= half.outward(@at.x) <= court.table_end
   }
 
+  // A ball that flies on has crossed nothing on its way.
+  claim if result is none {
+    not court.net.is_crossed(old @at, @at)
+      and @at.y > 0
+      and every block in court.blocks { not block.is_crossed(old @at, @at) }
+  }
+
   if court.is_outdoors(@at.x) { @speed_x += wind * push_per_wind }
   @speed_y -= downward_pull(@spin)
   to = Point { x: @at.x + @speed_x, y: @at.y + @speed_y }
