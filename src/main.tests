@@ -2,6 +2,8 @@
 import sockets { FakeSignals }
 import system { FakeEnv, FakeLog, FakeStdin, FakeStdout }
 import unix { FakeTerminal }
+import ./coach
+import ./rally { Rally }
 
 with Env = FakeEnv.new(),
   Log = FakeLog.new(),
@@ -17,6 +19,18 @@ test "q quits, and the terminal is put back" {
   Stdin.after(2s, "q")
   expect main() == 0 and Terminal.mode is :normal
   expect Stdout.out.contains("●")
+}
+
+test "the record is printed on quitting, if there is one" {
+  run_as_written()
+  has_swung = each(false, true)
+  feed = coach.approach(Rally(0)) else panic("the feed is out of reach")
+  Stdin.after(1s, " ")
+  if has_swung { Stdin.after(1s + 20ms * feed.ticks, " ") }
+  Stdin.after(15s, "q")
+  expect main() == 0
+  expect Stdout.out.contains("Your widest exchange was 4.8 m.") == has_swung
+  expect Stdout.out.contains("Your widest") == has_swung
 }
 
 test "Ctrl-C isn't a success" {
