@@ -12,6 +12,7 @@ pub const good_color: Color = :rgb(110, 220, 120)
 const guide_color: Color = :rgb(120, 170, 150)
 const trail_color: Color = :rgb(200, 140, 70)
 const skin: Color = :rgb(232, 184, 146)
+const hair: Color = :rgb(130, 88, 56)
 const trousers: Color = :rgb(176, 184, 204)
 const bat_color: Color = :rgb(235, 50, 60)
 
@@ -41,7 +42,8 @@ pub fn draw_friend(edit picture: Picture, lens: Lens, side: Side, feet: Int, pos
     (-15, stride, 60, 75, trousers),
     (-15, 10, 80, 135, shirt(side)),
     (-5, 10, 145, 170, skin),
-    (bat_ahead * 6 / 10, bat_ahead * 6 / 10, (bat_height + 110) / 2, (bat_height + 110) / 2, skin),
+    (-5, 10, 166, 175, hair),
+    (min(bat_ahead, 15), max(bat_ahead, -15), bat_height, bat_height, skin),
     (bat_ahead, bat_ahead, bat_height - 5, bat_height + 10, bat_color),
   ]
 
