@@ -17,4 +17,19 @@
 4. My partner doesn't cheat: they go by the ball they can see, never run faster than their fixed
    speed, and never hit a ball that's out of their reach.
 5. The ball never passes through the net, a rafter or a wall, however fast it goes.
-6. My partner is friendly: their return lands on the table, and I can get to it.
+6. My partner is friendly: anywhere within 40 m of the net, their return lands on the table, and I
+   can get to it. Further out, the net and the doorway may leave them no shot.
+
+## Other rules
+- Each rally starts beside the table with a feed from the partner, which isn't a return. The lift
+  and the spin start afresh too.
+- The pace of a shot is chosen for the player, to reach the far half in still air.
+- Touching the net, a rafter, a wall or the roof ends the rally. There are no lets. Trees, cars and
+  lamps are only scenery.
+- The wind blows only outdoors, and changes only as the partner hits. The meter and the dotted arc
+  allow for it. The partner allows for it when aiming, but not when running.
+- The player has a doorway too, which leads to a lawn. Neither the lawn nor the lot has an end.
+- A ball that has dropped below the table, close to its edge, is out of reach.
+- A tie leaves the earlier record. Distances are shown rounded down to 0.1 m.
+- For 0.8 s after a rally ends, Space does nothing, so that a late swing doesn't start the next.
+- The game stands still on the help and record screens, and while the terminal is too small.
