@@ -44,8 +44,16 @@ test "the partner's return always lands where the player can get to it" (
   seed: u8,
   strays: List<(u8, Move)>,
 ) {
+  expect_friendly_returns(seed, strays.first_items(40))
+}
+
+test "a partner who is brought right up to the table doesn't just trickle the ball back" {
+  expect_friendly_returns(0, [(0, :step_in), (0, :less_spin), (0, :less_spin), (131, :less_spin)])
+}
+
+fn expect_friendly_returns(seed: u8, strays: [(u8, Move)]) {
   var game = Rally(seed), player = Bot(150 * cm, 1.5, seed)
-  for (pause, move) in strays.first_items(40) {
+  for (pause, move) in strays {
     bot.make_move(edit game, move)
     for _ in 0..Int(pause) * 2 {
       player.play_tick(edit game)

@@ -17,6 +17,10 @@ const longest_stretch = 60 * cm
 // The partner doesn't aim to make the player run further than this.
 const longest_run = 3 * meter
 
+// A ball that would bring the player nearer than this barely clears the table's end, and is lost
+// to anyone who isn't pressed against it.
+const nearest_wanted = 230 * cm
+
 // Where the partner aims, in centimeters past the net, with the likeliest first. The others make up
 // for the wind, or help a flat shot over the net.
 const depths = [80, 105, 55, 130, 30, 155, 5, 180, -20, 205]
@@ -48,7 +52,7 @@ pub fn is_stretched(feet: Int, incoming: Flight) -> Bool {
 // were stretched and can only drop it short.
 pub fn wanted_stand(feet: Int, player_feet: Int, was_stretched: Bool) -> Int {
   wanted = if was_stretched { min(feet, player_feet) * 7 / 10 } else { feet }
-  wanted.clamp(player_feet - longest_run, player_feet + longest_run)
+  max(wanted.clamp(player_feet - longest_run, player_feet + longest_run), nearest_wanted)
 }
 
 pub data Reply { stroke: Stroke, flight: Flight }
