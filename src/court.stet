@@ -2,8 +2,6 @@
 //
 // Lengths are whole micrometers, so that a shot can be replayed exactly. The net is at x = 0, the
 // player is to its left and the partner to its right, and y is the height above the ground.
-import arrays
-
 pub const meter = 1_000_000
 pub const cm = 10_000
 
@@ -83,10 +81,17 @@ pub fn Block.is_crossed(self, from: Point, to: Point) -> Bool {
   if max(from.y, to.y) < @bottom or min(from.y, to.y) > @top { return false }
 
   // It misses only if all four corners are on one side of the path.
-  corners = [(@left, @bottom), (@left, @top), (@right, @bottom), (@right, @top)]
-  turns = arrays.map(corners, ((x, y)) => {
-    (to.x - from.x) * (y - from.y) - (to.y - from.y) * (x - from.x)
-  })
+  turns = [
+    turn(from, to, @left, @bottom),
+    turn(from, to, @left, @top),
+    turn(from, to, @right, @bottom),
+    turn(from, to, @right, @top),
+  ]
 
-  not (turns.all(turn => turn > 0) or turns.all(turn => turn < 0))
+  not (turns.all(amount => amount > 0) or turns.all(amount => amount < 0))
+}
+
+// This is positive if (x, y) is to the left of the path, and negative if it's to the right.
+fn turn(from: Point, to: Point, x: Int, y: Int) -> Int {
+  (to.x - from.x) * (y - from.y) - (to.y - from.y) * (x - from.x)
 }
