@@ -61,7 +61,11 @@ pub fn Flight.is_good(self) -> Bool {
 }
 
 // Whether the receiver may hit the ball now.
-pub fn Flight.is_playable(self) -> Bool { @ending is none and @is_good() }
+pub fn Flight.is_playable(self) -> Bool {
+  claim result == (@ending is none and @bounces.size == 1 and @bounces[0] != @hitter)
+
+  @ending is none and @is_good()
+}
 
 // Replays the flight so far, and returns where the ball was at its launch and after each tick.
 pub fn Flight.arc(self) -> List<Point> {
