@@ -34,8 +34,10 @@ pub fn Ball.advance(edit self, wind: Wind) -> Touch? {
       and 0 <= half.outward(@at.x) <= court.table_end
   }
 
-  // A ball that flies on has crossed nothing on its way.
-  claim if result is none {
+  // A ball that flies on or bounces has crossed nothing on its way.
+  claim if result is some(:crash(_)) {
+    @at == old @at
+  } else {
     not court.net.is_crossed(old @at, @at)
       and @at.y > 0
       and every block in court.blocks { not block.is_crossed(old @at, @at) }
@@ -43,33 +45,31 @@ pub fn Ball.advance(edit self, wind: Wind) -> Touch? {
 
   if court.is_outdoors(@at.x) { @speed_x += wind * push_per_wind }
   @speed_y -= downward_pull(@spin)
-  to = Point { x: @at.x + @speed_x, y: @at.y + @speed_y }
+  ahead = Point { x: @at.x + @speed_x, y: @at.y + @speed_y }
+  landing = landing_on_table(@at, ahead)
+  to = landing else ahead
 
   if court.net.is_crossed(@at, to) { return :crash(:net) }
-  if landing_on_table(@at, to) is some(x) {
-    @bounce(x)
-    return :bounce(if x < 0 { :player } else { :partner })
-  }
-
   for block in court.blocks {
     if block.is_crossed(@at, to) { return :crash(block.kind) }
   }
 
   if to.y <= 0 { return :crash(:ground) }
   @at = to
-  none
+  if landing is none { return none }
+  @bounce()
+  :bounce(if to.x < 0 { :player } else { :partner })
 }
 
-// Returns the x at which this path comes down through the table's surface, if it does.
-fn landing_on_table(from: Point, to: Point) -> Int? {
+// Returns where this path comes down through the table's surface, if it does.
+fn landing_on_table(from: Point, to: Point) -> Point? {
   if not (to.y < court.table_top <= from.y) { return none }
   x = from.x + (to.x - from.x) * (from.y - court.table_top) / (from.y - to.y)
-  if x.abs() <= court.table_end { x } else { none }
+  if x.abs() <= court.table_end { Point { x, y: court.table_top } } else { none }
 }
 
 // The table turns all of the ball's spin into speed.
-fn Ball.bounce(edit self, x: Int) {
-  @at = Point { x, y: court.table_top }
+fn Ball.bounce(edit self) {
   @speed_x = @speed_x * percent_kept_in_bounce / 100 + @speed_x.sign() * @spin * kick_per_spin
   @speed_y = -@speed_y * percent_kept_in_bounce / 100
   @spin = 0

@@ -29,6 +29,10 @@ test "the ball doesn't pass through anything, however fast it goes" {
   expect first_touch(ball_at(2 * meter, 4 * meter, 0, speed)).0 == :crash(:roof)
 }
 
+test "a ball doesn't pass through a rafter in the tick that would take it to the table" {
+  expect first_touch(ball_at(5 * meter, 250 * cm, -450 * cm, -180 * cm)).0 == :crash(:rafter)
+}
+
 test "a ball goes out through the doorway" {
   (touch, ball) = first_touch(ball_at(10 * meter, 280 * cm, 30 * cm))
   expect touch == :crash(:ground) and ball.at.x > 20 * meter
