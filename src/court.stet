@@ -2,6 +2,8 @@
 //
 // Lengths are whole micrometers, so that a shot can be replayed exactly. The net is at x = 0, the
 // player is to its left and the partner to its right, and y is the height above the ground.
+part proofs/crossing
+
 pub const meter = 1_000_000
 pub const cm = 10_000
 
@@ -74,9 +76,32 @@ pub const blocks: List<Block> = [
 
 pub fn is_outdoors(x: Int) -> Bool { x < back_door or x > front_door }
 
+// A fraction of the way along a path.
+pub spec data Share { part: Int, whole: Int }
+
+// Whether this share of the way from `start` to `end` is in low..=high. Both sides are multiplied
+// by `whole`, so that nothing is rounded.
+spec fn is_between(start: Int, end: Int, share: Share, low: Int, high: Int) -> Bool {
+  low * share.whole <= start * share.whole + (end - start) * share.part <= high * share.whole
+}
+
+spec fn is_inside_at(block: Block, from: Point, to: Point, share: Share) -> Bool {
+  0 <= share.part <= share.whole
+    and share.whole > 0
+    and is_between(from.x, to.x, share, block.left, block.right)
+    and is_between(from.y, to.y, share, block.bottom, block.top)
+}
+
+// Whether some point of the straight path, its ends included, is in the block or on its edge.
+pub spec fn touches(block: Block, from: Point, to: Point) -> Bool {
+  any share: Share { is_inside_at(block, from, to, share) }
+}
+
 // Whether any part of the straight path touches the block. A fast ball moves further in one tick
 // than a wall is thick, so it isn't enough to look at where it ends up.
 pub fn Block.is_crossed(self, from: Point, to: Point) -> Bool {
+  claim if touches(self, from, to) { result }
+
   if max(from.x, to.x) < @left or min(from.x, to.x) > @right { return false }
   if max(from.y, to.y) < @bottom or min(from.y, to.y) > @top { return false }
 
