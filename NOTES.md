@@ -24,6 +24,12 @@
 - Each rally starts beside the table with a feed from the partner, which isn't a return. The lift
   and the spin start afresh too.
 - The pace of a shot is chosen for the player, to reach the far half in still air.
+- The table ends 1.37 m from the net on each side. It's 6 cm thick, its top is 76 cm up, and the net
+  stands 15 cm above that.
+- The hall runs from 13 m on the player's side to 11 m on the partner's, under a roof at 5 m. Its
+  walls and roof are 30 cm thick, and its doorways 2.85 m tall.
+- There are four rafters, each 40 cm wide and 35 cm deep. The player's are 9.5 and 5.5 m from the
+  net, and 2.7 and 2.35 m up. The partner's are at 4.5 and 7.75 m, and 2.2 and 2.5 m up.
 - Touching the net, a rafter, a wall or the roof ends the rally. There are no lets. Trees, cars and
   lamps are only scenery.
 - The wind blows only outdoors, and changes only as the partner hits. The meter and the dotted arc

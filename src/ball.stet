@@ -31,17 +31,11 @@ pub fn Ball.advance(edit self, wind: Wind) -> Touch? {
   claim if result is some(:bounce(half)) {
     (old @at.y) >= court.table_top
       and @at.y == court.table_top
-      and 0 <= half.outward(@at.x) <= court.table_end
+      and if half is :player { -court.table_end <= @at.x < 0 } else { 0 < @at.x <= court.table_end }
   }
 
-  // A ball that flies on or bounces has crossed nothing on its way.
-  claim if result is some(:crash(_)) {
-    @at == old @at
-  } else {
-    not court.net.is_crossed(old @at, @at)
-      and @at.y > 0
-      and every block in court.blocks { not block.is_crossed(old @at, @at) }
-  }
+  // A ball that flies on or bounces has touched nothing on its way.
+  claim if result is some(:crash(_)) { @at == old @at } else { court.is_clear(old @at, @at) }
 
   if court.is_outdoors(@at.x) { @speed_x += wind * push_per_wind }
   @speed_y -= downward_pull(@spin)
@@ -49,12 +43,7 @@ pub fn Ball.advance(edit self, wind: Wind) -> Touch? {
   landing = landing_on_table(@at, ahead)
   to = landing else ahead
 
-  if court.net.is_crossed(@at, to) { return :crash(:net) }
-  for block in court.blocks {
-    if block.is_crossed(@at, to) { return :crash(block.kind) }
-  }
-
-  if to.y <= 0 { return :crash(:ground) }
+  if court.obstacle_on(@at, to) is some(obstacle) { return :crash(obstacle) }
   @at = to
   if landing is none { return none }
   @bounce()

@@ -76,6 +76,47 @@ pub const blocks: List<Block> = [
 
 pub fn is_outdoors(x: Int) -> Bool { x < back_door or x > front_door }
 
+// Returns what stops a ball on this straight path, if anything does.
+pub fn obstacle_on(from: Point, to: Point) -> Obstacle? {
+  claim (result is none) == is_clear(from, to)
+  claim if result is some(obstacle) { runs_into(obstacle, from, to) }
+
+  proof crossing_is_real(net, from, to)
+  if net.is_crossed(from, to) { return :net }
+  for block in blocks {
+    proof crossing_is_real(block, from, to)
+    if block.is_crossed(from, to) { return block.kind }
+  }
+
+  if to.y <= 0 { :ground } else { none }
+}
+
+pub spec fn is_clear(from: Point, to: Point) -> Bool {
+  every obstacle: Obstacle { not runs_into(obstacle, from, to) }
+}
+
+// The court as NOTES.md gives it. Don't build this from `blocks`, since it's here to notice one
+// that's lost or moved.
+spec fn runs_into(obstacle: Obstacle, from: Point, to: Point) -> Bool {
+  match obstacle {
+    :net => touches(in_cm(:net, 0, 0, 76, 91), from, to)
+    :table_edge =>
+      touches(Block { ..in_cm(:table_edge, -137, 137, 70, 76), top: 76 * cm - 1 }, from, to)
+    :rafter => touches(in_cm(:rafter, -970, -930, 270, 305), from, to)
+      or touches(in_cm(:rafter, -570, -530, 235, 270), from, to)
+      or touches(in_cm(:rafter, 430, 470, 220, 255), from, to)
+      or touches(in_cm(:rafter, 755, 795, 250, 285), from, to)
+    :wall => touches(in_cm(:wall, -1330, -1300, 285, 500), from, to)
+      or touches(in_cm(:wall, 1100, 1130, 285, 500), from, to)
+    :roof => touches(in_cm(:roof, -1330, 1130, 500, 530), from, to)
+    :ground => to.y <= 0
+  }
+}
+
+spec fn in_cm(kind: Obstacle, left: i16, right: i16, bottom: i16, top: i16) -> Block {
+  Block { kind, left: left * cm, right: right * cm, bottom: bottom * cm, top: top * cm }
+}
+
 // A fraction of the way along a path.
 pub spec data Share { part: Int, whole: Int }
 

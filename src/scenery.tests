@@ -1,4 +1,5 @@
 import ./camera { Camera }
+import ./court { Point }
 
 fn shown(feet: Int, columns: Size, rows: Size) -> Text {
   var picture = Picture(columns, rows), frame = tui.Frame.new((columns, rows))
@@ -16,4 +17,22 @@ test "the parking lot comes into view as the friends move apart" {
 test "the net and the ruler are drawn at any size and distance" {
   text = shown(each(2, 12, 300) * meter, each(64, 80, 301), each(12, 19, 90))
   expect text.contains("╵0m") and (text.contains("▀") or text.contains("▄"))
+}
+
+test "the rafters and the walls are drawn where they stop the ball, and nowhere else" {
+  // A column is 10 cm wide here, and a row is 10 cm tall.
+  lens = Lens { camera: Camera { left: -15 * meter, right: 15 * meter }, columns: 300, rows: 58 }
+  var picture = Picture(300, 58), frame = tui.Frame.new((300, 58))
+  draw(edit picture, lens)
+  picture.paint(edit frame)
+  for row, line in frame.text().lines()[..44] {
+    for column in 0..300 {
+      (x, y) = ((column - 150) * 10 * cm, (55 - row) * 10 * cm)
+      is_solid = [x, x + 10 * cm - 1].any(edge => {
+        court.obstacle_on(Point { x: edge, y }, Point { x: edge, y: y + 10 * cm - 1 }) is not none
+      })
+
+      expect is_solid == (line.char_list().get(column) is some('█' | '▀' | '▄'))
+    }
+  }
 }

@@ -5,10 +5,10 @@ part of court
 // block at the later of its two entries, which the corners show to be before either exit.
 pub proof fn crossing_is_real(block: Block, from: Point, to: Point) {
   require block.left <= block.right and block.bottom <= block.top
-  require block.is_crossed(from, to)
 
-  claim touches(block, from, to)
+  claim if block.is_crossed(from, to) { touches(block, from, to) }
 
+  if not block.is_crossed(from, to) { return }
   enter_x = entry(from.x, to.x, block.left, block.right)
   enter_y = entry(from.y, to.y, block.bottom, block.top)
   prove 0 <= enter_x.part <= enter_x.whole and enter_x.whole > 0
