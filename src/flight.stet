@@ -18,12 +18,36 @@ pub type Flight {
     @bounces.is_empty() or (@bounces.size == 1 and @bounces[0] != @hitter)
   }
 
+  // The launch and the wind are enough to replay it.
+  claim @age >= 0 and ball_after(@launch, @wind, @age) == @ball
+
+spec fn ball_after(launch: Ball, wind: Wind, ticks: Int) -> Ball? {
+  if ticks <= 0 { launch } else { moved(try ball_after(launch, wind, ticks - 1), wind) }
+}
+
+// To a proof, this is none if the arithmetic overflows.
+fn moved(start: Ball, wind: Wind) -> Ball? {
+  var next = start
+  _ = next.advance(wind)
+  next
+}
+
 pub fn Flight.new(hitter: Side, launch: Ball, wind: Wind) -> Flight {
   Flight { hitter, launch, wind, ball: launch }
 }
 
 pub fn Flight.advance(edit self) {
-  claim @hitter == old @hitter
+  claim @hitter == old @hitter and @launch == old @launch and @wind == old @wind
+
+  // The ball moves on by a tick until the flight has ended, and then nothing changes.
+  claim if (old @ending) is none {
+    @age == old @age + 1 and moved(old @ball, @wind) == @ball
+  } else {
+    self == old self
+  }
+
+  // It passes through nothing, and the flight ends if it's stopped.
+  claim court.is_clear(old @ball.at, @ball.at) or (@ball.at == old @ball.at and @ending is not none)
 
   // Every bounce is written down, and nothing else is.
   claim if (old @ending) is none and touch_of(old @ball, @wind) is some(:bounce(half)) {
@@ -49,8 +73,8 @@ pub fn Flight.advance(edit self) {
 }
 
 fn touch_of(start: Ball, wind: Wind) -> ball.Touch? {
-  var moved = start
-  moved.advance(wind)
+  var next = start
+  next.advance(wind)
 }
 
 // A second bounce can still spoil this, so a return is only judged once its flight is over.
@@ -69,13 +93,34 @@ pub fn Flight.is_playable(self) -> Bool {
 
 // Replays the flight so far, and returns where the ball was at its launch and after each tick.
 pub fn Flight.arc(self) -> List<Point> {
-  var replay = Flight(@hitter, @launch, @wind), points: List<Point> = [@launch.at]
-  for _ in 0..@age {
-    replay.advance()
-    points.push(replay.ball.at)
+  claim result.size == @age + 1
+  claim every tick, point in result { ball_after(@launch, @wind, tick)?.at == point }
+
+  var replay = @launch, points: List<Point> = [@launch.at]
+  for done in 0..@age {
+    invariant ball_after(@launch, @wind, done) == replay and points.size == done + 1
+    invariant every tick, point in points { ball_after(@launch, @wind, tick)?.at == point }
+
+    _ = replay.advance(@wind)
+    points.push(replay.at)
   }
 
   points
+}
+
+pub fn a_tick_later(start: Flight) -> Flight {
+  var flight = start
+  flight.advance()
+  flight
+}
+
+// An arc is the path that was really played: it ends at the ball, and each tick adds one point to
+// it and changes none.
+pub proof fn arc_is_what_was_played(flight: Flight) {
+  claim flight.arc().last() == flight.ball.at
+  claim if flight.ending is none {
+    a_tick_later(flight).arc() == flight.arc() + [a_tick_later(flight).ball.at]
+  }
 }
 
 // The flight as an onlooker would carry it on from here. They see the ball and its bounces, but

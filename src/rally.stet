@@ -3,7 +3,7 @@ import random
 import ./athlete
 import ./ball { Spin, Wind }
 import ./court { Point, Side, cm }
-import ./flight { Flight }
+import ./flight { Flight, a_tick_later }
 import ./partner
 import ./record { Shot }
 import ./stroke { Lift, Stroke, Timing }
@@ -111,12 +111,6 @@ pub fn Rally.tick(edit self) {
   if @swing_age is some(age) {
     @swing_age = if age + 1 < swing_length { age + 1 } else { none }
   }
-}
-
-fn a_tick_later(start: Flight) -> Flight {
-  var flight = start
-  flight.advance()
-  flight
 }
 
 pub fn Rally.feet(self, side: Side) -> Int {
