@@ -63,6 +63,11 @@ pub fn reply(from: Point, wanted: Int, wind: Wind) -> Reply {
   claim result.flight.hitter == :partner and result.flight.launch.at == from
   claim result.flight.bounces.is_empty()
 
+  // The stroke that it names is the one that was played, in the real wind.
+  claim any depth: Int {
+    result.flight == Flight(:partner, result.stroke.launch(:partner, from, depth), wind)
+  }
+
   var best = Stroke { lift: 7, spin: 5 }, best_depth = stroke.sweet_depth, least_cost: Int? = none
   for lift in 1..=9 {
     for spin in -3..=8 {

@@ -94,6 +94,20 @@ pub fn Rally.tick(edit self) {
       and @shot.partner_feet == @partner_feet
   }
 
+  // A new shot is stored with the stroke that made it: the player's choice, or the partner's own.
+  claim if hitter is :partner and @shot.flight.hitter is :player {
+    @shot.stroke == old @stroke
+      and @timing is some(timing)
+      and (old @swing_age) == sweet_tick + timing
+      and @shot.flight == @shot.stroke.hit_by_player(arriving.ball.at, timing, @wind)
+  }
+
+  claim if hitter is :player and @shot.flight.hitter is :partner {
+    wanted = partner.wanted_stand(@partner_feet, @player_feet, @was_stretched)
+    reply = partner.reply(arriving.ball.at, wanted, @wind)
+    @shot.stroke == reply.stroke and @shot.flight == reply.flight
+  }
+
   // A good return is counted once, as its flight stops, and no other shot is.
   claim if not (old self).is_over()
       and not (old @is_feed)

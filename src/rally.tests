@@ -1,3 +1,4 @@
+import ./bot { Bot }
 import ./court { meter }
 
 fn play_out(edit rally: Rally) {
@@ -88,4 +89,22 @@ test "the lift and the spin stop at the ends of their ranges" {
   }
 
   expect rally.stroke == Stroke { lift: 9, spin: -3 }
+}
+
+// A stroke decides the ball's spin and its upward speed, wherever it's aimed.
+fn is_made_by_its_stroke(shot: Shot) -> Bool {
+  played = shot.flight.launch
+  named = shot.stroke.launch(shot.flight.hitter, played.at, 0)
+  played.spin == named.spin and played.speed_y == named.speed_y
+}
+
+test "each shot is stored with the stroke that made it" {
+  var rally = Rally(1), player = Bot(meter)
+  while rally.returns.size < 12 {
+    expect is_made_by_its_stroke(rally.shot) and not rally.is_over()
+    player.play_tick(edit rally)
+  }
+
+  expect rally.returns.all(is_made_by_its_stroke)
+  expect Set.of(rally.returns.map(shot => shot.stroke)).size > 2
 }
