@@ -35,7 +35,9 @@
 - The wind blows only outdoors, and changes only as the partner hits. The meter and the dotted arc
   allow for it. The partner allows for it when aiming, but not when running.
 - The player has a doorway too, which leads to a lawn. Neither the lawn nor the lot has an end.
-- A ball that has dropped below the table, close to its edge, is out of reach.
+- Both friends can reach from 50 cm ahead of their feet to 30 cm behind, and from 35 to 140 cm up.
+  A ball that has dropped below the table, less than 30 cm from its end, is out of reach.
+- The player runs at 3 m a second. The partner watches a shot for 0.3 s, and then runs at 0.75.
 - A tie leaves the earlier record. Distances are shown rounded down to 0.1 m.
 - For 0.8 s after a rally ends, Space does nothing, so that a late swing doesn't start the next.
 - The game stands still on the help and record screens, and while the terminal is too small.

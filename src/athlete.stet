@@ -27,6 +27,13 @@ pub fn run(feet: Int, goal: Int, speed: Size) -> Int {
 const tucked_under = court.table_end + 30 * cm
 
 pub fn can_reach(side: Side, feet: Int, ball: Point) -> Bool {
+  // The reach that NOTES.md gives. The numbers are repeated so that a change to one is noticed.
+  spec from_net = if side is :player { -ball.x } else { ball.x }
+  claim result
+    == (-30 * cm <= feet - from_net <= 50 * cm
+      and 35 * cm <= ball.y <= 140 * cm
+      and (ball.y >= 76 * cm or from_net >= 167 * cm))
+
   distance = side.outward(ball.x)
   if distance < tucked_under and ball.y < court.table_top { return false }
   feet - reach_ahead <= distance <= feet + reach_behind and lowest_reach <= ball.y <= highest_reach

@@ -30,6 +30,13 @@ pub fn chase(feet: Int, incoming: Flight) -> Int {
   claim (result - feet).abs() <= speed
   claim if feet >= athlete.nearest_stand { result >= athlete.nearest_stand }
 
+  // Once they've reacted, they run at full speed for where they expect to meet the ball.
+  claim if incoming.age >= reaction_time and athlete.best_stand(incoming.as_seen()) is some(goal) {
+    (result - goal).abs() == max((feet - goal).abs() - speed, 0)
+  } else {
+    result == feet
+  }
+
   if incoming.age < reaction_time { return feet }
   goal = athlete.best_stand(incoming.as_seen()) else return feet
   athlete.run(feet, goal, speed)

@@ -47,3 +47,15 @@ test "from anywhere out to 40 m, in any wind, the reply is playable near the wan
     expect (stand - wanted).abs() < 150 * cm
   }
 }
+
+test "the partner watches a shot for 0.3 s, and then runs at 0.75 m a second" {
+  from = Point { x: -9 * meter, y: athlete.waist }
+  var flight = Stroke { lift: 3, spin: 6 }.hit_by_player(from, 0, 0), feet = 5 * meter
+  for _ in 0..14 + ball.ticks_per_second {
+    expect (feet == 5 * meter) == (flight.age < 15)
+    flight.advance()
+    feet = chase(feet, flight)
+  }
+
+  expect feet == 575 * cm
+}

@@ -41,9 +41,19 @@ pub type Rally {
   claim every counted in @returns {
     counted.flight.bounces.size == 1 and counted.flight.bounces[0] != counted.flight.hitter
   }
-  claim every method { (@partner_feet - old @partner_feet).abs() <= partner.speed }
+  claim every method {
+    (@partner_feet - old @partner_feet).abs() * ball.ticks_per_second <= 75 * cm
+  }
+
+  // A key only asks for something. Nothing is moved, hit or counted until the next tick.
+  claim every method except [tick, play, player_hits, partner_hits, hit, count_return] {
+    (@shot, @is_feed, @returns, @wind) == old (@shot, @is_feed, @returns, @wind)
+      and (@player_feet, @partner_feet) == old (@player_feet, @partner_feet)
+  }
 
 pub fn Rally.new(seed: Int) -> Rally {
+  claim result.is_feed and result.shot.flight.hitter is :partner and result.returns.is_empty()
+
   from = Point { x: starting_stand - athlete.reach_ahead, y: athlete.waist }
   feed = partner.reply(from, starting_stand, 0)
   shot = Shot {
@@ -82,16 +92,25 @@ pub fn Rally.swing(edit self) {
 pub fn Rally.tick(edit self) {
   spec hitter = (old @shot).flight.hitter
   spec arriving = a_tick_later((old @shot).flight)
+  spec was_flying = (old @shot).flight.ending is none
 
   // The ball is hit only after its one bounce, within reach, and from where the friends really are.
-  claim if @shot.flight.hitter == hitter {
-    @shot.flight == arriving
-  } else {
+  claim if @shot.flight.hitter != hitter {
+    feet = if hitter is :player { @partner_feet } else { @player_feet }
     arriving.is_playable()
       and @shot.flight.launch.at == arriving.ball.at
-      and athlete.can_reach(@shot.flight.hitter, @feet(@shot.flight.hitter), arriving.ball.at)
+      and athlete.can_reach(@shot.flight.hitter, feet, arriving.ball.at)
       and @shot.player_feet == @player_feet
       and @shot.partner_feet == @partner_feet
+  } else {
+    @shot == Shot { ..old @shot, flight: arriving }
+  }
+
+  // The partner never lets a ball go by that they could play.
+  claim if hitter is :player
+      and arriving.is_playable()
+      and athlete.can_reach(:partner, @partner_feet, arriving.ball.at) {
+    @shot.flight.hitter is :partner
   }
 
   // A new shot is stored with the stroke that made it: the player's choice, or the partner's own.
@@ -108,18 +127,26 @@ pub fn Rally.tick(edit self) {
     @shot.stroke == reply.stroke and @shot.flight == reply.flight
   }
 
-  // A good return is counted once, as its flight stops, and no other shot is.
-  claim if not (old self).is_over()
+  // Only the first shot is the feed. Any other that's good is counted once, as its flight stops.
+  claim @is_feed == (old @is_feed and @shot.flight.hitter == hitter)
+  claim if was_flying
       and not (old @is_feed)
       and arriving.is_good()
-      and (@is_over() or @shot.flight.hitter != hitter) {
+      and (arriving.ending is not none or @shot.flight.hitter != hitter) {
     @returns == old @returns + [Shot { ..old @shot, flight: arriving }]
   } else {
     @returns == old @returns
   }
 
-  claim @partner_feet == old @partner_feet
-    or @partner_feet == partner.chase(old @partner_feet, arriving)
+  // The partner moves only to chase the player's shot, and the wind changes only as they hit it.
+  claim @partner_feet
+    == if was_flying and hitter is :player {
+      partner.chase(old @partner_feet, arriving)
+    } else {
+      old @partner_feet
+    }
+
+  claim @wind == old @wind or (hitter is :player and @shot.flight.hitter is :partner)
 
   if not @is_over() { @play() }
   if @swing_age is some(age) {

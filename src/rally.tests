@@ -36,6 +36,14 @@ test "a swing meets the ball from 7 ticks early to 7 ticks late" {
   expect rally.timing == early and rally.shot.flight.hitter == :player
 }
 
+test "a swing that's 8 ticks early misses" {
+  var rally = Rally(1)
+  wait_for_ball(edit rally, 8)
+  rally.swing()
+  play_out(edit rally)
+  expect rally.was_in_reach and rally.timing is none
+}
+
 test "a swing that's too early misses, and another can't start until it's over" {
   var rally = Rally(1)
   wait_for_ball(edit rally, 30)
@@ -107,4 +115,14 @@ test "each shot is stored with the stroke that made it" {
 
   expect rally.returns.all(is_made_by_its_stroke)
   expect Set.of(rally.returns.map(shot => shot.stroke)).size > 2
+}
+
+test "the player runs at 3 m a second while a key is held" {
+  var rally = Rally(1)
+  for _ in 0..ball.ticks_per_second {
+    rally.step_back()
+    rally.tick()
+  }
+
+  expect rally.player_feet == 540 * cm
 }
