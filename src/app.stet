@@ -1,6 +1,6 @@
 // The state of the whole game: the rally being played, the record, and which screen is showing.
 import ./camera { Camera }
-import ./rally { Rally }
+import ./rally { Move, Rally }
 import ./record { Record }
 
 // A swing that comes just too late shouldn't start a new rally before the player sees what went
@@ -11,7 +11,7 @@ const time_to_look = 40
 pub type Screen = help | playing | record(Size)
 
 pub type App {
-  pub rally: Rally,
+  pub readonly rally: Rally,
   pub readonly record: Record,
   pub readonly camera: Camera,
   pub readonly screen: Screen = :help,
@@ -21,9 +21,17 @@ pub type App {
 }
   claim if @screen is :record(shown) { shown == 0 or shown < @record.shots.size }
   claim every method { @record.distance >= old @record.distance }
+  claim every method except [tick] { @record == old @record }
+
+  // No exchange anywhere in this rally is wider than the record.
+  claim every count in 0..=@rally.returns.size {
+    not record.both_returned_from(@rally.returns[..count], @record.distance + 1)
+  }
 
 // The seed decides the wind.
 pub fn App.new(seed: Int) -> App {
+  claim result.record.distance == 0
+
   rally = Rally(seed)
   App { camera: camera_for(rally), rally, record: Record.new(), seed }
 }
@@ -31,12 +39,12 @@ pub fn App.new(seed: Int) -> App {
 fn camera_for(rally: Rally) -> Camera { Camera.around(rally.player_feet, rally.partner_feet) }
 
 pub fn App.tick(edit self) {
-  // No exchange that has just been completed is wider than the record, which comes from no other.
-  claim if @screen is :playing {
-    not record.both_returned_from(@rally.returns, @record.distance + 1)
-  }
+  // The record changes only for a wider exchange, and then its shots are this rally's own.
+  claim @record == old @record
+    or (@record.distance > old @record.distance and @record.shots == @rally.returns)
 
-  claim @record == old @record or @record.shots == @rally.returns
+  // The game stands still on the other screens.
+  claim if @screen is not :playing { identical(self, old self) }
 
   if @screen is not :playing { return }
   @rally.tick()
@@ -44,6 +52,8 @@ pub fn App.tick(edit self) {
   @camera.ease_toward(camera_for(@rally))
   if @rally.is_over() { @ticks_since_end += 1 }
 }
+
+pub fn App.make_move(edit self, move: Move) { @rally.make_move(move) }
 
 pub fn App.can_start_again(self) -> Bool { @ticks_since_end >= time_to_look }
 

@@ -2,10 +2,8 @@
 import random
 import ./coach
 import ./court { cm }
-import ./rally { Rally }
+import ./rally { Move, Rally }
 import ./stroke { Stroke }
-
-pub type Move = step_back | step_in | more_lift | less_lift | more_spin | less_spin | swing
 
 // `step` is how far it tries to draw the partner back with each shot, and `wobble` is the standard
 // deviation of its timing, in ticks.
@@ -48,19 +46,7 @@ fn Bot.choose(edit self, game: Rally) {
   }
 }
 
-pub fn make_move(edit game: Rally, move: Move) {
-  match move {
-    :step_back => game.step_back()
-    :step_in => game.step_in()
-    :more_lift => game.change_lift(1)
-    :less_lift => game.change_lift(-1)
-    :more_spin => game.change_spin(1)
-    :less_spin => game.change_spin(-1)
-    :swing => game.swing()
-  }
-}
-
 pub fn Bot.play_tick(edit self, edit game: Rally) {
-  if @next_move(game) is some(move) { make_move(edit game, move) }
+  if @next_move(game) is some(move) { game.make_move(move) }
   game.tick()
 }

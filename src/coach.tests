@@ -1,5 +1,6 @@
-import ./bot { Bot, Move }
+import ./bot { Bot }
 import ./court { cm, meter }
+import ./rally { Move }
 
 fn play_until(edit game: Rally, edit player: Bot, is_done: fn(Rally) -> Bool) {
   while not is_done(game) {
@@ -54,7 +55,7 @@ test "a partner who is brought right up to the table doesn't just trickle the ba
 fn expect_friendly_returns(seed: u8, strays: [(u8, Move)]) {
   var game = Rally(seed), player = Bot(150 * cm, 1.5, seed)
   for (pause, move) in strays {
-    bot.make_move(edit game, move)
+    game.make_move(move)
     for _ in 0..Int(pause) * 2 {
       player.play_tick(edit game)
       flight = game.shot.flight

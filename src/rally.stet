@@ -22,6 +22,9 @@ pub const sweet_tick = 7
 // The ticks from the start of one swing until the next may begin.
 pub const swing_length = 22
 
+// What a key can ask of the player.
+pub type Move = step_back | step_in | more_lift | less_lift | more_spin | less_spin | swing
+
 pub type Rally {
   pub readonly shot: Shot,  // the one in the air, or the last if the rally is over
   pub readonly is_feed: Bool = true,
@@ -69,6 +72,18 @@ pub fn Rally.new(seed: Int) -> Rally {
 pub fn Rally.is_over(self) -> Bool { @shot.flight.ending is not none }
 
 pub fn Rally.gap(self) -> Int { @player_feet + @partner_feet }
+
+pub fn Rally.make_move(edit self, move: Move) {
+  match move {
+    :step_back => @step_back()
+    :step_in => @step_in()
+    :more_lift => @change_lift(1)
+    :less_lift => @change_lift(-1)
+    :more_spin => @change_spin(1)
+    :less_spin => @change_spin(-1)
+    :swing => @swing()
+  }
+}
 
 pub fn Rally.step_back(edit self) { @player_goal = @player_feet + step_length }
 

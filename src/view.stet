@@ -63,12 +63,12 @@ fn press(edit app: App, key: tui.Key) -> Bool {
 
 fn press_in_rally(edit app: App, key: tui.Key) -> Bool {
   match key {
-    :left => app.rally.step_back()
-    :right => app.rally.step_in()
-    :up | :char('w') => app.rally.change_lift(1)
-    :down | :char('s') => app.rally.change_lift(-1)
-    :char('d') => app.rally.change_spin(1)
-    :char('a') => app.rally.change_spin(-1)
+    :left => app.make_move(:step_back)
+    :right => app.make_move(:step_in)
+    :up | :char('w') => app.make_move(:more_lift)
+    :down | :char('s') => app.make_move(:less_lift)
+    :char('d') => app.make_move(:more_spin)
+    :char('a') => app.make_move(:less_spin)
     else => return false
   }
 

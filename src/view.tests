@@ -33,7 +33,7 @@ fn Game.skip_until(edit self, player: Bot, is_done: fn(App) -> Bool) {
   var playing = copy player
   while not is_done(@app) {
     if @app.can_start_again() { panic("the rally ended") }
-    if playing.next_move(@app.rally) is some(move) { bot.make_move(edit @app.rally, move) }
+    if playing.next_move(@app.rally) is some(move) { @app.make_move(move) }
     @app.tick()
   }
 }
