@@ -1,0 +1,96 @@
+import ./app { App }
+import ./bot { Bot }
+import ./court { Point, meter }
+import ./frames { Mark }
+
+const columns = 200
+const rows = 60
+
+// A shot as someone saw it while it was being played.
+data Watched { hitter: Side, gap: Int, path: List<Point> }
+
+// Plays until the record has this many shots, and returns it with every shot since the feed.
+fn watch(count: Int) -> (Record, List<Watched>) {
+  var app = App(1), player = Bot(meter), watched = List<Watched>()
+  app.act()
+  while app.record.shots.size < count {
+    if app.rally.is_over() { panic("the rally ended") }
+    if player.next_move(app.rally) is some(move) { app.make_move(move) }
+    app.tick()
+    flight = app.rally.shot.flight
+    if watched.size > 0 { watched[watched.size - 1].path.push(flight.ball.at) }
+    if flight.age == 0 {
+      watched.push(Watched { hitter: flight.hitter, gap: app.rally.gap(), path: [flight.ball.at] })
+    }
+  }
+
+  (app.record, watched)
+}
+
+fn screen(record: Record, shown: Size) -> tui.Frame {
+  var session = ui.Session.new((columns, rows))
+  session.render((edit provider) => with ui.View = edit provider { show(record, shown) })
+}
+
+// The picture has one line of text above it, and two below.
+fn lens_for(record: Record) -> Lens {
+  Lens { camera: camera_for(record.shots), columns, rows: rows - 3 }
+}
+
+// Whether the ball went through this cell from one tick to the next.
+fn is_on_path(mark: Mark, lens: Lens, path: [Point]) -> Bool {
+  for at in 1..path.size {
+    (from, to) = (path[at - 1], path[at])
+    if lens.column(min(from.x, to.x)) <= mark.column <= lens.column(max(from.x, to.x))
+        and lens.row(max(from.y, to.y)) <= mark.row <= lens.row(min(from.y, to.y)) {
+      return true
+    }
+  }
+
+  false
+}
+
+test "the arcs are where the ball really went, and nowhere else" {
+  // These reach outdoors, so that some are bent by the wind.
+  (record, watched) = watch(24)
+  lens = lens_for(record)
+  for shown in [0, 1, 2, 11, 23] {
+    marks = frames.marks(screen(record, shown), top: 1)
+    cells = Set.of(marks.map(mark => (mark.column, mark.row)))
+    var unexplained = marks.filter(mark => mark.is_dots())
+    for at, shot in watched[..shown + 1] {
+      is_full = at >= shown - 1
+      color = if is_full { action.shirt(shot.hitter) } else { faded(shot.hitter) }
+      unexplained.retain(mark => not (mark.color == color and is_on_path(mark, lens, shot.path)))
+      for tick, point in shot.path {
+        if is_full or tick % 4 == 0 { expect cells.has((lens.column(point.x), lens.row(point.y))) }
+      }
+    }
+
+    expect unexplained.is_empty()
+  }
+}
+
+test "each shot is described, and each friend is drawn where they stood for it" {
+  (record, watched) = watch(8)
+  lens = lens_for(record)
+  for shown, shot in record.shots {
+    frame = screen(record, shown)
+    who = if watched[shown].hitter is :player { "you" } else { "partner" }
+    stroke = "lift {shot.stroke.lift}, {words.spin(shot.flight.launch.spin)}"
+    gap = words.meters(watched[shown].gap)
+    expect frame.text().contains("Return {shown + 1} of 8: {who}, {gap} apart, {stroke}")
+
+    chests = frames.marks(frame, top: 1)
+      .filter(mark => mark.letter == '█' and mark.row == lens.row(120 * court.cm))
+    for (side, x) in [(Side.player, -shot.player_feet), (Side.partner, shot.partner_feet)] {
+      expect chests.any(mark => mark.color == action.shirt(side) and mark.column == lens.column(x))
+    }
+  }
+}
+
+test "the headline is the narrower of the last two shots" {
+  (record, watched) = watch(8)
+  widest = words.meters(min(watched[6].gap, watched[7].gap))
+  expect screen(record, each(0, 7)).text().contains("Widest exchange: {widest}")
+}
