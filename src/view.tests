@@ -1,5 +1,8 @@
+import ./athlete
 import ./bot { Bot }
-import ./court { cm, meter }
+import ./court { Side, cm, meter }
+import ./frames { Mark }
+import ./rally { Rally }
 import ./words
 
 // The game on a screen, with no terminal.
@@ -11,10 +14,11 @@ fn Game.new(size: (Int, Int) = (80, 24)) -> Game {
   game
 }
 
-fn Game.screen(edit self) -> Text {
-  frame = @session.render((edit provider) => with ui.View = edit provider { show(edit @app) })
-  frame.text()
+fn Game.frame(edit self) -> tui.Frame {
+  @session.render((edit provider) => with ui.View = edit provider { show(edit @app) })
 }
+
+fn Game.screen(edit self) -> Text { @frame().text() }
 
 fn Game.press(edit self, keys: Str) -> Text {
   @session.send_keys(keys)
@@ -108,6 +112,98 @@ test "a swing while the marker is on the solid bar makes a return, and a record 
   _ = game.press(" ")
   while not game.app.rally.is_over() { game.wait(1) }
   expect game.screen().contains("2 returns   record 4.8 m ★")
+}
+
+// Plays until the friends are far apart in this wind, with the player waiting for a distant ball.
+fn Game.in_wind(wind: Int) -> Game {
+  var game = Game()
+  _ = game.press(" ")
+  game.skip_until(Bot(meter), app => {
+    app.rally.gap() > 50 * meter
+      and app.rally.wind == wind
+      and coach.approach(app.rally)?.ticks == 44
+  })
+
+  game
+}
+
+// The cells of the swing meter, without its label.
+fn Game.meter(edit self) -> List<Char> {
+  line = @screen().lines().first_where(line => line.trim().starts_with("swing "))
+  (line else panic("there's no meter")).trim().trim_prefix("swing ").char_list()
+}
+
+// What comes of a swing now, as the meter would draw it.
+fn swing_outcome(start: Rally) -> Char {
+  var game = copy start
+  game.swing()
+  while game.shot.flight.hitter is :partner and not game.is_over() { game.tick() }
+  if game.is_over() { return '·' }
+  if athlete.best_stand(game.shot.flight) is none { '░' } else { '█' }
+}
+
+test "in any wind, a swing lands just where the meter is solid, and the ball is green then" {
+  wind = each(-4, 0, 4)
+  var game = Game.in_wind(wind)
+  bar = game.meter()
+  for at in 1..bar.size {
+    game.wait(1)
+    expect game.meter().find('●') == at and swing_outcome(game.app.rally) == bar[at]
+    ball = frames.marks(game.frame()).first_where(mark => mark.letter == '●')
+    expect (ball?.color == action.good_color) == (bar[at] == '█')
+  }
+
+  // A tailwind calls for a late swing and a headwind for an early one, so a mirror image won't do.
+  (early, late) = (bar[37..44].count(cell => cell == '█'), bar[45..].count(cell => cell == '█'))
+  expect early + late > 0 and (wind == 0 or (late - early).sign() == wind.sign())
+}
+
+fn Game.lens(self) -> Lens { Lens { camera: @app.camera, columns: 80, rows: 19 } }
+
+test "the dotted arc and the two marks on the ground show what then happens, in any wind" {
+  var game = Game.in_wind(each(-4, 0, 4))
+  (marks, lens) = (frames.marks(game.frame(), top: 1), game.lens())
+  bar = game.meter()
+  solid = List.filled_by(bar.size, at => at).filter(at => bar[at] == '█')
+  stand = athlete.best_stand(game.app.rally.shot.flight) else panic("the ball isn't playable")
+  expect marks.first_where(mark => mark.letter == '▲')?.column == lens.column(-stand)
+
+  game.wait(solid[(solid.size - 1) / 2])
+  _ = game.press(" ")
+  while game.app.rally.shot.flight.hitter is :partner { game.wait(1) }
+  var flight = game.app.rally.shot.flight
+  sent_to = athlete.best_stand(flight) else panic("the shot isn't playable")
+  expect marks.first_where(mark => mark.letter == '△')?.column == lens.column(sent_to)
+
+  while flight.ending is none {
+    cell = (lens.column(flight.ball.at.x), lens.row(flight.ball.at.y))
+    is_due = flight.age % 4 == 0 and cell.0 < lens.columns
+    if is_due { expect marks.any(mark => (mark.column, mark.row) == cell) }
+    flight.advance()
+  }
+}
+
+test "the ball and both friends are drawn where they are" {
+  var game = Game.in_wind(2)
+  (marks, lens) = (frames.marks(game.frame(), top: 1), game.lens())
+  at = game.app.rally.shot.flight.ball.at
+  expect marks.has(Mark {
+    column: lens.column(at.x),
+    row: lens.row(at.y),
+    letter: '●',
+    color: action.ball_color,
+  })
+
+  for (side, x) in [
+    (Side.player, -game.app.rally.player_feet),
+    (Side.partner, game.app.rally.partner_feet),
+  ] {
+    expect marks.any(mark => {
+      mark.color == action.shirt(side)
+        and mark.column == lens.column(x)
+        and mark.row < lens.ground_row()
+    })
+  }
 }
 
 test "a player who is out of place is told which way to move" {
