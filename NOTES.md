@@ -32,6 +32,9 @@
   net, and 2.7 and 2.35 m up. The partner's are at 4.5 and 7.75 m, and 2.2 and 2.5 m up.
 - Touching the net, a rafter, a wall or the roof ends the rally. There are no lets. Trees, cars and
   lamps are only scenery.
+- The partner aims to send the player as far back as they are themselves, or short if they were
+  stretched, but never more than 3 m from where the player is, or nearer than 2.3 m to the net. If
+  no stroke carries just that far, the player may have further to run.
 - The wind blows only outdoors, and changes only as the partner hits. The meter and the dotted arc
   allow for it. The partner allows for it when aiming, but not when running.
 - The player has a doorway too, which leads to a lawn. Neither the lawn nor the lot has an end.

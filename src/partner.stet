@@ -58,6 +58,18 @@ pub fn is_stretched(feet: Int, incoming: Flight) -> Bool {
 // Where the partner would like to send the player: as far back as they are themselves, unless they
 // were stretched and can only drop it short.
 pub fn wanted_stand(feet: Int, player_feet: Int, was_stretched: Bool) -> Int {
+  // The player is never asked to run more than 3 m either way, or to stand against the table.
+  claim if player_feet >= athlete.nearest_stand { (result - player_feet).abs() <= 3 * meter }
+  claim result >= 230 * cm
+
+  // It's the partner's own distance, or as near to that as those limits allow.
+  claim if not was_stretched and feet >= 230 * cm and player_feet >= athlete.nearest_stand {
+    (result - feet).abs() == max((player_feet - feet).abs() - 3 * meter, 0)
+  }
+
+  // A stretched partner brings the player in, if there's room to.
+  claim if was_stretched and player_feet > 230 * cm { result < player_feet }
+
   wanted = if was_stretched { min(feet, player_feet) * 7 / 10 } else { feet }
   max(wanted.clamp(player_feet - longest_run, player_feet + longest_run), nearest_wanted)
 }

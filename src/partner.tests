@@ -36,6 +36,11 @@ test "a stretched partner drops the ball short" {
   expect wanted_stand(20 * meter, 20 * meter, true) == 17 * meter
 }
 
+test "the partner asks the player to run 3 m at most" {
+  expect wanted_stand(20 * meter, 6 * meter, false) == 9 * meter
+  expect wanted_stand(6 * meter, 20 * meter, each(false, true)) == 17 * meter
+}
+
 test "from anywhere out to 40 m, in any wind, the reply is playable near the wanted stand" {
   (wind, height) = (each(-5, -2, 0, 2, 5), each(35, 76, 95, 140))
   for distance in 120..=4000 by 47 {
