@@ -50,3 +50,23 @@ pub fn Bot.play_tick(edit self, edit game: Rally) {
   if @next_move(game) is some(move) { game.make_move(move) }
   game.tick()
 }
+
+// Whether a player who takes half a second to react then reaches the ball. Until they react, they
+// keep making the `held` move.
+pub fn can_get_to(start: Rally, held: Move? = none) -> Bool {
+  var game = start
+  goal = coach.stand(game) else return false
+  while not game.was_in_reach and not game.is_over() {
+    if game.shot.flight.age <= 25 {
+      if held is some(move) { game.make_move(move) }
+    } else if goal - game.player_goal > 30 * cm {
+      game.step_back()
+    } else if game.player_goal - goal > 30 * cm {
+      game.step_in()
+    }
+
+    game.tick()
+  }
+
+  game.was_in_reach
+}

@@ -59,20 +59,7 @@ fn expect_friendly_returns(seed: u8, strays: [(u8, Move)]) {
     for _ in 0..Int(pause) * 2 {
       player.play_tick(edit game)
       flight = game.shot.flight
-      if flight.hitter is :partner and flight.age == 0 { expect can_get_to(game) }
+      if flight.hitter is :partner and flight.age == 0 { expect bot.can_get_to(game) }
     }
   }
-}
-
-// Whether a player who takes half a second to react then reaches the ball.
-fn can_get_to(start: Rally) -> Bool {
-  var game = start
-  goal = stand(game) else return false
-  while not game.was_in_reach and not game.is_over() {
-    if game.shot.flight.age > 25 and goal - game.player_goal > 30 * cm { game.step_back() }
-    if game.shot.flight.age > 25 and game.player_goal - goal > 30 * cm { game.step_in() }
-    game.tick()
-  }
-
-  game.was_in_reach
 }

@@ -1,4 +1,5 @@
 import ./bot { Bot }
+import ./coach
 import ./court { meter }
 
 fn play_out(edit rally: Rally) {
@@ -125,4 +126,88 @@ test "the player runs at 3 m a second while a key is held" {
   }
 
   expect rally.player_feet == 540 * cm
+}
+
+// The rally as the partner hits the ball from this point. Rally.tick's claims say that a real one
+// gets its shot in the same way.
+fn after_reply(
+  partner_feet: Int,
+  from: Point,
+  player_feet: Int,
+  wind: Wind,
+  was_stretched: Bool,
+) -> Rally {
+  wanted = partner.wanted_stand(partner_feet, player_feet, was_stretched)
+  reply = partner.reply(from, wanted, wind)
+  shot = Shot { flight: reply.flight, stroke: reply.stroke, player_feet, partner_feet }
+  Rally {
+    shot,
+    is_feed: false,
+    player_feet,
+    player_goal: player_feet,
+    partner_feet,
+    wind,
+    gusts: random.new(0),
+  }
+}
+
+// Rule 6 of NOTES.md, for a player who is standing still or running either way as the partner hits.
+fn expect_friendly(start: Rally) {
+  var rally = copy start
+  play_out(edit rally)
+  expect rally.returns.size == 1
+  if (start.player_feet - start.partner_feet).abs() > 10 * meter { return }
+  expect bot.can_get_to(start)
+  expect bot.can_get_to(start, :step_back) and bot.can_get_to(start, :step_in)
+}
+
+// The tightest spots are behind the first rafter, from 5 to 6 m, and just outdoors, from 14 to 17.
+const tight_spots = [170, 230, 525, 580, 800, 1150, 1380, 1445, 1520, 1620, 2500, 4000]
+
+test "the player can get to the return from 10 m further back than the partner, or further in" {
+  (wind, beyond) = (each(-5, 5), each(-10, 10) * meter)
+  for feet in tight_spots.map(spot => spot * cm) {
+    for (ahead, height) in [(50, 35), (50, 140), (-30, 35), (-30, 140)] {
+      from = Point { x: feet - ahead * cm, y: height * cm }
+      if not athlete.can_reach(:partner, feet, from) { continue }
+      player_feet = max(feet + beyond, athlete.nearest_stand)
+      expect_friendly(after_reply(feet, from, player_feet, wind, false))
+      expect_friendly(after_reply(feet, from, player_feet, wind, true))
+    }
+  }
+}
+
+test "from anywhere within 40 m the return lands, and a player within 10 m of level gets to it" (
+  seed: u32,
+) {
+  var rng = random.new(seed)
+  for _ in 0..10 {
+    feet = rng.between(athlete.nearest_stand, 40 * meter)
+    from = Point { x: feet + rng.between(-50 * cm, 30 * cm), y: rng.between(35 * cm, 140 * cm) }
+    if not athlete.can_reach(:partner, feet, from) { continue }
+    player_feet = rng.between(max(feet - 15 * meter, athlete.nearest_stand), feet + 15 * meter)
+    wind = Wind.of(rng.between(-5, 5)) else panic("that's the wind's range")
+    expect_friendly(after_reply(feet, from, player_feet, wind, rng.below(2) == 0))
+  }
+}
+
+// This is why rule 6 says where the player is.
+test "a player who lobs from 14 m and then holds ← outruns a return that lands" {
+  var rally = Rally(1), player = Bot(meter)
+  while not (coach.approach(rally)?.ticks == 10 and rally.player_feet >= 14 * meter) {
+    expect not rally.is_over()
+    player.play_tick(edit rally)
+  }
+
+  rally.stroke = Stroke { lift: 9, spin: 1 }
+  wait_for_ball(edit rally)
+  rally.swing()
+  play_until_hit_by(edit rally, :player)
+  while rally.shot.flight.hitter is :player and not rally.is_over() {
+    rally.step_back()
+    rally.tick()
+  }
+
+  expect rally.player_feet - rally.partner_feet > 14 * meter
+  expect coach.stand(rally) is not none and not bot.can_get_to(rally)
 }
