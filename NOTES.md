@@ -37,8 +37,9 @@
 - The partner aims to send the player as far back as they are themselves, or short if they were
   stretched, but never more than 3 m from where the player is, or nearer than 2.3 m to the net. If
   no stroke carries just that far, the player may have further to run.
-- The wind blows only outdoors, and changes only as the partner hits. The meter and the dotted arc
-  allow for it. The partner allows for it when aiming, but not when running.
+- The wind blows only outdoors, at up to 5 m a second. It changes only as the partner hits, by 2 at
+  most. The meter and the dotted arc allow for it. The partner allows for it when aiming, but not
+  when running.
 - The player has a doorway too, which leads to a lawn. Neither the lawn nor the lot has an end.
 - Both friends can reach from 50 cm ahead of their feet to 30 cm behind, and from 35 to 140 cm up.
   A ball that has dropped below the table, less than 30 cm from its end, is out of reach.

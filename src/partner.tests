@@ -64,3 +64,14 @@ test "the partner watches a shot for 0.3 s, and then runs at 0.75 m a second" {
 
   expect feet == 575 * cm
 }
+
+test "the partner runs for where the ball would go in still air, and so is fooled by the wind" {
+  stroke = Stroke { lift: 5, spin: 0 }
+  from = Point { x: -20 * meter, y: athlete.waist }
+  var flight = stroke.hit_by_player(from, 0, each(-3, 3))
+  for _ in 0..15 { flight.advance() }
+  real = athlete.best_stand(flight) else panic("the shot isn't playable")
+  guess = athlete.best_stand(Flight(:player, flight.ball, 0)) else panic("it doesn't look playable")
+  expect (real - guess).abs() > 2 * speed
+  expect chase(guess, flight) == guess and chase(real, flight) != real
+}

@@ -211,3 +211,28 @@ test "a player who lobs from 14 m and then holds ← outruns a return that lands
   expect rally.player_feet - rally.partner_feet > 14 * meter
   expect coach.stand(rally) is not none and not bot.can_get_to(rally)
 }
+
+test "a partner who is stretched in play drops the ball short" {
+  var rally = Rally(1), player = Bot(180 * cm)
+  while not rally.was_stretched {
+    expect not rally.is_over()
+    player.play_tick(edit rally)
+  }
+
+  expect coach.stand(rally) is some(stand) and stand < rally.player_feet - meter
+}
+
+test "the wind changes by 2 m a second at most, and only as the partner hits" {
+  var rally = Rally(each(1, 2)), player = Bot(0), winds = Set<Int>()
+  while rally.returns.size < 40 {
+    before = rally.wind
+    player.play_tick(edit rally)
+    flight = rally.shot.flight
+    most = if flight.hitter is :partner and flight.age == 0 { 2 } else { 0 }
+    expect (rally.wind - before).abs() <= most and flight.wind == rally.wind
+    expect not rally.is_over()
+    winds.add(rally.wind)
+  }
+
+  expect winds.size > 3
+}
