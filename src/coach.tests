@@ -21,6 +21,17 @@ test "a swing at the advised moment flies as the preview showed" {
   expect stand(game) is none and preview(game, game.stroke) is none
 }
 
+test "the advice allows for a player who is still running as the ball arrives" {
+  var game = Rally(1)
+  for _ in 0..each(0..70) { game.tick() }
+  game.make_move(each(Move.step_back, Move.step_in))
+  meeting = approach(game) else return
+  for _ in 0..meeting.ticks + rally.sweet_tick { game.tick() }
+  expect not game.was_in_reach or meeting.ticks == -rally.sweet_tick
+  game.tick()
+  expect game.was_in_reach and game.shot.flight.ball.at == meeting.at
+}
+
 test "a step at a time takes the partner out of the hall and across the lot" {
   var game = Rally(each(0..8)), player = Bot(120 * cm)
   play_until(edit game, edit player, now => now.partner_feet > 30 * meter)

@@ -46,6 +46,13 @@ pub fn Flight.advance(edit self) {
     self == old self
   }
 
+  // A flight ends in a crash just when the ball hits something, and says what.
+  claim every obstacle: Obstacle {
+    if (old @ending) is none {
+      (@ending == :crashed(obstacle)) == (touch_of(old @ball, @wind) == :crash(obstacle))
+    }
+  }
+
   // It passes through nothing, and the flight ends if it's stopped.
   claim court.is_clear(old @ball.at, @ball.at) or (@ball.at == old @ball.at and @ending is not none)
 

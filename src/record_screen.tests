@@ -89,6 +89,15 @@ test "each shot is described, and each friend is drawn where they stood for it" 
   }
 }
 
+test "the ground is marked under each hit so far" {
+  (record, watched) = watch(8)
+  (lens, shown) = (lens_for(record), each(0, 7))
+  marks = frames.marks(screen(record, shown), top: 1)
+  dots = marks.filter(mark => mark.letter == '•' and mark.row == lens.ground_row())
+  expect Set.of(dots.map(mark => mark.column))
+    == Set.of(watched[..shown + 1].map(shot => lens.column(shot.path[0].x)))
+}
+
 test "the headline is the narrower of the last two shots" {
   (record, watched) = watch(8)
   widest = words.meters(min(watched[6].gap, watched[7].gap))

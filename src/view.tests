@@ -56,6 +56,17 @@ test "the game waits at the help, and the ball flies 50 ticks a second after Spa
   expect game.screen().contains("●") and game.app.rally.shot.flight.age == 10
 }
 
+test "the game keeps its pace however often the screen is drawn" {
+  var game = Game()
+  _ = game.press(" ")
+  for _ in 0..200 {
+    game.session.advance(5ms)
+    _ = game.screen()
+  }
+
+  expect game.app.rally.shot.flight.age == 50
+}
+
 test "the keys move, lift, spin and swing" {
   var game = Game()
   _ = game.press(" {left}{up}wW{down}ddDa")
@@ -215,6 +226,83 @@ test "a player who is out of place is told which way to move" {
   }
 
   expect game.screen().contains("Move in to the ▲")
+}
+
+test "a player who is too near is told to move back" {
+  var game = Game()
+  _ = game.press(" ")
+  game.skip_until(Bot(meter), app => app.rally.returns.size == 21)
+
+  // From just inside the ▲ the ball can still be met, so this goes in until it would pass overhead.
+  for _ in 0..8 {
+    _ = game.press(right)
+    game.wait(7)
+  }
+
+  expect game.screen().contains("Move back to the ▲")
+}
+
+test "the score has the gap now and the record so far, with a star only for a new record" {
+  var game = Game()
+  expect not game.press(" ").contains("★")
+  game.skip_until(Bot(meter), app => app.record.distance > 12 * meter)
+  game.skip_until(
+    Bot(-meter),
+    app => app.rally.gap() < 10 * meter and app.rally.shot.flight.age == 0,
+  )
+  now = game.app.rally
+  (gap, record) =
+    (words.meters(now.player_feet + now.partner_feet), words.meters(game.app.record.distance))
+  expect game.screen().contains("{gap} apart   {now.returns.size} returns   record {record} ★")
+
+  while not game.app.can_start_again() { game.app.tick() }
+  text = game.press(" ")
+  expect text.contains("4.8 m apart   0 returns   record {record}") and not text.contains("★")
+}
+
+test "the wind's arrows point the way that it blows" {
+  (wind, shown) = each((-4, "←←←←"), (0, "calm"), (4, "→→→→"))
+  var game = Game.in_wind(wind)
+  expect game.screen().lines()[0].trim().ends_with("wind {shown}")
+}
+
+test "the wind is shown once the player alone is outdoors" {
+  var game = Game()
+  _ = game.press(" ")
+  game.skip_until(
+    Bot(meter),
+    app => app.rally.player_feet > 9 * meter and app.rally.shot.flight.hitter is :player,
+  )
+  while game.app.rally.player_feet <= 13 * meter {
+    expect not game.screen().contains("wind") and not game.app.rally.is_over()
+    _ = game.press(left)
+    game.wait(1)
+  }
+
+  expect game.screen().contains("wind") and game.app.rally.partner_feet < 11 * meter
+}
+
+test "a shot that would fail is marked, and says why" {
+  var game = Game.in_wind(0)
+  text = game.press(up.repeat(8))
+  expect text.contains("This shot hits the wall above the door.") and not text.contains("△")
+  marks = frames.marks(game.frame()).filter(mark => mark.color == action.bad_color)
+  expect marks.any(mark => mark.letter == '!') and marks.any(mark => mark.is_dots())
+  expect not game.meter().has('█')
+}
+
+test "the ball has a short trail, and its whole arc is shown once the rally is over" {
+  var game = Game.in_wind(0)
+  for (is_over, ticks) in [(false, 10), (true, 1000)] {
+    while is_over and not game.app.rally.is_over() { game.app.tick() }
+    (marks, lens) = (frames.marks(game.frame(), top: 1), game.lens())
+    for point in game.app.rally.shot.flight.arc().last_items(ticks) {
+      (column, row) = (lens.column(point.x), lens.row(point.y))
+      if column >= 0 {
+        expect marks.any(mark => mark.column == column and mark.row == row)
+      }
+    }
+  }
 }
 
 test "the wind is shown once the partner is outdoors" {

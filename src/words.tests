@@ -3,6 +3,23 @@ import ./stroke { Stroke }
 
 expect meters(0) == "0.0 m" and meters(12 * meter + 99 * cm) == "12.9 m"
 
+test spin {
+  2  => "topspin 2"
+  0  => "no spin"
+  -3 => "backspin 3"
+}
+
+test "a swing is called early or late only if it was" {
+  early = each(-7..=7)
+  expect timing(early).ends_with("early") == (early > 1)
+  expect timing(early).ends_with("late") == (early < -1)
+}
+
+test "a crash names what was hit" {
+  obstacle = each(court.Obstacle.all.filter(kind => kind is :net | :rafter | :wall | :roof))
+  expect fault(:crashed(obstacle)).contains(obstacle.name)
+}
+
 // Plays the feed with this stroke, this many ticks early, and then stands still.
 fn ending_after(stroke: Stroke, early: Int = 0) -> Text? {
   var game = Rally(1)
@@ -32,6 +49,13 @@ test "the end of a rally says what went wrong" {
   expect ending_after(Stroke { lift: 9, spin: -3 }, -5) == "Very late, and your shot bounces twice."
   expect stands_still(0) is some(missed) and missed.starts_with("You missed.")
   expect stands_still(4) is some(short) and short.contains("in front of you")
+}
+
+test "a ball that drops in front of the partner is called too short" {
+  var game = Rally(1), coaxer = Bot(meter), dropper = Bot(-10 * meter)
+  while game.partner_feet < 20 * meter and not game.is_over() { coaxer.play_tick(edit game) }
+  while game.partner_feet > 10 * meter and not game.is_over() { dropper.play_tick(edit game) }
+  expect ending(game) is some(text) and text.starts_with("Too short!")
 }
 
 test "a player who runs in under the ball is told that it went over them" {
