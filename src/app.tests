@@ -48,6 +48,19 @@ test "a new rally starts afresh, with the old record to beat" {
   expect app.record_to_beat == app.record.distance and app.record.distance >= 10 * meter
 }
 
+fn App.play_for_winds(edit self) -> List<Int> {
+  var player = Bot(0)
+  while @rally.returns.size < 12 and not @rally.is_over() { @play_tick(edit player) }
+  @rally.returns.map(shot => Int(shot.flight.wind))
+}
+
+test "each rally has its own gusts" {
+  var app = started()
+  first = app.play_for_winds()
+  app.start_again()
+  expect app.play_for_winds() != first
+}
+
 test "leaving the record pauses the game only if a ball is in the air" {
   var app = started()
   is_over = each(false, true)

@@ -22,14 +22,24 @@ test "a swing at the advised moment flies as the preview showed" {
 }
 
 test "the advice allows for a player who is still running as the ball arrives" {
-  var game = Rally(1)
-  for _ in 0..each(0..70) { game.tick() }
-  game.make_move(each(Move.step_back, Move.step_in))
-  meeting = approach(game) else return
-  for _ in 0..meeting.ticks + rally.sweet_tick { game.tick() }
-  expect not game.was_in_reach or meeting.ticks == -rally.sweet_tick
-  game.tick()
-  expect game.was_in_reach and game.shot.flight.ball.at == meeting.at
+  var waiting = Rally(1), player = Bot(meter)
+  returns = each(0, 3, 11)
+  play_until(edit waiting, edit player, now => now.returns.size == returns)
+  while not waiting.was_in_reach {
+    for move in [Move.step_back, Move.step_in] {
+      var game = copy waiting
+      game.make_move(move)
+      meeting = approach(game) else continue
+      for _ in 0..meeting.ticks + rally.sweet_tick { game.tick() }
+      expect not game.was_in_reach
+      game.tick()
+      expect game.was_in_reach and game.shot.flight.ball.at == meeting.at
+    }
+
+    expect not waiting.is_over()
+    if player.next_move(waiting) is some(move) and move is not :swing { waiting.make_move(move) }
+    waiting.tick()
+  }
 }
 
 test "a step at a time takes the partner out of the hall and across the lot" {

@@ -55,6 +55,16 @@ test "a swing that's too early misses, and another can't start until it's over" 
   expect rally.timing is none
 }
 
+test "a player who swings half a second too soon has time to swing again" {
+  var rally = Rally(1)
+  wait_for_ball(edit rally, 25)
+  rally.swing()
+  for _ in 0..25 { rally.tick() }
+  rally.swing()
+  play_until_hit_by(edit rally, :player)
+  expect rally.timing == 0
+}
+
 test "each friend's return is counted when its flight is over" {
   var rally = Rally(1)
   wait_for_ball(edit rally)
