@@ -84,6 +84,7 @@ pub fn obstacle_on(from: Point, to: Point) -> Obstacle? {
   proof crossing_is_real(net, from, to)
   if net.is_crossed(from, to) { return :net }
   for block in blocks {
+    // As for the net, this is why a block that's reported was really touched.
     proof crossing_is_real(block, from, to)
     if block.is_crossed(from, to) { return block.kind }
   }

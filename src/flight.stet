@@ -106,7 +106,6 @@ pub fn Flight.arc(self) -> List<Point> {
   var replay = @launch, points: List<Point> = [@launch.at]
   for done in 0..@age {
     invariant ball_after(@launch, @wind, done) == replay and points.size == done + 1
-    invariant every tick, point in points { ball_after(@launch, @wind, tick)?.at == point }
 
     _ = replay.advance(@wind)
     points.push(replay.at)

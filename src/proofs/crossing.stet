@@ -28,6 +28,9 @@ pub proof fn crossing_is_real(block: Block, from: Point, to: Point) {
     (from.y - block.top, from.y - block.bottom)
   }
 
+  // These put the four corners in order, which saves the prover a long search.
+  mul_monotonic(near_x, far_x, dy.abs())
+  mul_monotonic(near_y, far_y, dx.abs())
   prove near_x * dy.abs() <= far_y * dx.abs() by {
     cases dx >= 0
     cases dy >= 0
