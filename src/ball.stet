@@ -34,6 +34,9 @@ pub fn Ball.advance(edit self, wind: Wind) -> Touch? {
       and if half is :player { -court.table_end <= @at.x < 0 } else { 0 < @at.x <= court.table_end }
   }
 
+  // Nothing but a bounce turns the ball upward, so none can go unreported.
+  claim if result is some(:bounce(_)) { @speed_y >= 0 } else { @speed_y < old @speed_y }
+
   // A ball that flies on or bounces has touched nothing on its way.
   claim if result is some(:crash(_)) { @at == old @at } else { court.is_clear(old @at, @at) }
 

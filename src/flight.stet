@@ -33,6 +33,9 @@ fn moved(start: Ball, wind: Wind) -> Ball? {
 }
 
 pub fn Flight.new(hitter: Side, launch: Ball, wind: Wind) -> Flight {
+  claim result.hitter == hitter and result.wind == wind and result.launch == launch
+  claim result.ball == launch and result.bounces.is_empty() and result.ending is none
+
   Flight { hitter, launch, wind, ball: launch }
 }
 
