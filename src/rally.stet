@@ -44,6 +44,11 @@ pub type Rally {
   claim every counted in @returns {
     counted.flight.bounces.size == 1 and counted.flight.bounces[0] != counted.flight.hitter
   }
+
+  // The player is never in the table, which the claims on the partner's aim take for granted.
+  claim @player_feet >= athlete.nearest_stand and @player_goal >= athlete.nearest_stand
+
+  // The partner runs at 0.75 m a second at most.
   claim every method {
     (@partner_feet - old @partner_feet).abs() * ball.ticks_per_second <= 75 * cm
   }
