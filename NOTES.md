@@ -1,6 +1,9 @@
 # Notes
 
 ## Open questions
+- **How far may the player stray and still expect a ball they can get to?** A player who lobs and
+  then runs off can outrun the partner's return. Rule 6 allows 10 m, since the first misses come
+  just short of 11 m.
 - **What is "the distance"?** It's taken to be the gap between the two friends' feet at the moment
   of a hit. An exchange is two returns in a row, one by each, and is as wide as the *smaller* of its
   two gaps, since only that much has been returned from by both.

@@ -22,20 +22,37 @@ manage a meter or two. Ask for more and they block it back short, or miss it. Th
 back as they are, and you need that room, since a shot carries further from further back.
 
 ## What's proved
-- A shot is counted as a return exactly when it has had one bounce, on the far half, by the end of
-  its flight (the opening feed never is). Nobody hits a ball before that bounce, or after a second.
-- The record is a distance that both of you returned from, in two good shots in a row. It never
-  shrinks, no exchange just completed is wider, and its shots are the rally's own.
-- Your partner never moves faster than their fixed speed. Two shots that look the same move them the
-  same way, whatever the wind. Nobody hits a ball that fails the test of reach.
-- A ball that flies on has passed the crossing test for the net, and for every rafter and wall.
+The numbers are those of the rules in NOTES.md. Each proof covers the calls that return, and
+arithmetic overflow is checked at run time.
+
+1. A shot is counted as a return exactly when it has had one bounce, on the far half, by the end of
+   its flight (the opening feed never is). Nobody hits a ball before that bounce, or after a second.
+   A bounce is on the table's surface, and nothing else turns a ball in flight upward.
+2. The record is a distance that both of you returned from, in two good shots in a row, measured
+   from where you stood as each was hit.
+3. The record never shrinks, and no exchange anywhere in the current rally is wider, so it's the
+   widest since you started. Its shots are the rally's own, each with the stroke that made it, and
+   a replayed arc is the path that the ball took. The proof stops at the list of points, so drawing
+   them is only tested.
+4. Your partner never moves faster than 0.75 m a second, and only to chase your shot. Two shots that
+   look the same move them the same way, whatever the wind. Nobody hits a ball outside the reach
+   that NOTES.md gives, and your partner hits every playable ball within it. That they predict the
+   right place is only tested.
+5. In each tick, the ball's straight path touches no part of the net, a rafter, a wall, the roof or
+   the table's edge, as NOTES.md places them, or else the ball stops and the flight ends.
+6. Only your partner's aim is proved: the place that they try to send you is at most 3 m from where
+   you are. Where the ball then goes is only tested.
 
 ## What's only tested
-The tests of reach and of crossing themselves, the physics, that a replayed arc is the one that was
-played, and all of the screen and keys. That your partner's return lands where you can get to it is
-tested out to 40 m from the net. Arithmetic overflow is checked at run time.
+- Rule 6: that your partner's return lands, from out to 40 m, and that you can get to it if your
+  distance from the net is within 10 m of theirs. The tests try the tightest spots at that edge, and
+  random ones inside it.
+- The physics: how lift, spin, timing and wind shape a shot, and that a ball flies on when nothing
+  is in its way.
+- All of the screen and the keys. The record's arcs, the meter, the dotted arc and the marks on the
+  ground are read back from the screen, and compared with what the ball really does.
 
 ## The code
 In src/, `court`, `ball`, `flight` and `stroke` are the physics, and `athlete`, `partner`, `rally`
 and `record` are the rules. `coach` works out the hints, and `app` holds the whole game. `view` has
-the keys, and the other modules draw.
+the keys, and the other modules draw. src/proofs has the geometry behind rule 5.
