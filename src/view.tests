@@ -242,6 +242,23 @@ test "a player who is too near is told to move back" {
   expect game.screen().contains("Move back to the ▲")
 }
 
+test "a player who is too far back is never told to move back, even as the ball skims past" {
+  var game = Game()
+  _ = game.press(" ")
+  game.skip_until(
+    Bot(meter),
+    app => app.rally.partner_feet >= 20 * meter and app.rally.shot.flight.hitter is :partner,
+  )
+  stand = coach.stand(game.app.rally) else panic("the ball isn't playable")
+  while not game.app.rally.is_over() {
+    if game.app.rally.player_goal < stand + 230 * cm { _ = game.press(left) }
+    game.wait(1)
+    expect not game.screen().contains("Move back")
+  }
+
+  expect not game.app.rally.was_in_reach
+}
+
 test "the score has the gap now and the record so far, with a star only for a new record" {
   var game = Game()
   expect not game.press(" ").contains("★")

@@ -1,3 +1,4 @@
+import ./athlete
 import ./bot { Bot }
 import ./stroke { Stroke }
 
@@ -98,4 +99,49 @@ test "a shot that only just clears something says what" {
   }
 
   for obstacle in ["net", "rafter", "wall"] { expect outlooks.contains("Mind the {obstacle}!") }
+}
+
+// Coaxes the partner back this far, and stops as they hit the ball.
+fn coaxed_to(feet: Int) -> Rally {
+  var game = Rally(1), player = Bot(meter)
+  while not (game.partner_feet >= feet
+      and game.shot.flight.hitter is :partner
+      and game.shot.flight.age == 0) {
+    if game.is_over() { panic("the rally ended") }
+    player.play_tick(edit game)
+  }
+
+  game
+}
+
+// Meets the ball with a perfectly timed swing, and stops as it's hit.
+fn after_hit(start: Rally, stroke: Stroke) -> Rally {
+  var game = copy start
+  game.change_lift(stroke.lift - game.stroke.lift)
+  game.change_spin(stroke.spin - game.stroke.spin)
+  while game.shot.flight.hitter is :partner {
+    if game.is_over() { panic("the ball was missed") }
+    if coach.approach(game)?.ticks == 0 { game.swing() }
+    game.tick()
+  }
+
+  game
+}
+
+test "a short ball that skims past the partner's ankles is called too short" {
+  var game = after_hit(coaxed_to(20 * meter), Stroke { lift: 5, spin: 0 })
+  expect athlete.best_stand(game.shot.flight) is some(mark) and mark < game.partner_feet - 2 * meter
+  while not game.is_over() { game.tick() }
+  expect ending(game) == "Too short! Your partner couldn't get there in time."
+}
+
+test "a player who stands so far back that the ball skims past their ankles is told to get in" {
+  var game = coaxed_to(20 * meter)
+  mark = coach.stand(game) else panic("the ball isn't playable")
+  while not game.is_over() {
+    if game.player_goal < mark + 230 * court.cm { game.step_back() }
+    game.tick()
+  }
+
+  expect ending(game) == "It dropped in front of you. Get in to the ▲ next time."
 }
