@@ -1,5 +1,6 @@
 import ./athlete
 import ./bot { Bot }
+import ./rally { Move }
 import ./stroke { Stroke }
 
 expect meters(0) == "0.0 m" and meters(12 * meter + 99 * cm) == "12.9 m"
@@ -144,4 +145,66 @@ test "a player who stands so far back that the ball skims past their ankles is t
   }
 
   expect ending(game) == "It dropped in front of you. Get in to the ▲ next time."
+}
+
+// The player holds a key for a while, counted in ticks of the ball's flight.
+data Dash { move: Move, from: Int, until: Int }
+
+// Plays a flight out, and checks that what's said about it leads its receiver the right way.
+// Returns what was said if the ball went by out of their reach.
+fn expect_sound_advice(start: Rally, dash: Dash? = none) -> Text? {
+  var game = copy start, was_too_near: Bool? = none
+  receiver = start.shot.flight.hitter.other()
+  mark = try athlete.best_stand(start.shot.flight)
+  while not game.is_over() {
+    // The meter sends the player to the ▲, so it mustn't be where they couldn't hit the ball.
+    if coach.stand(game) is some(stand) {
+      expect stand == mark or athlete.can_reach(:player, stand, game.shot.flight.ball.at)
+    }
+
+    if dash is some(held) and held.from <= game.shot.flight.age < held.until {
+      game.make_move(held.move)
+    }
+
+    game.tick()
+    if game.shot.flight.hitter == receiver or game.was_in_reach { return none }
+    is_at_mark = receiver.outward(game.shot.flight.ball.at.x) >= mark - athlete.ideal_lead
+    if is_at_mark and was_too_near is none { was_too_near = game.feet(receiver) < mark }
+  }
+
+  if game.shot.flight.ending != :crashed(:ground) { return none }
+  said = ending(game) else panic("the rally is over")
+  expect said.lower_ascii().contains("get back") == (was_too_near == true)
+  said
+}
+
+test "a missed shot is called too deep or too short by where the partner needed to be" {
+  var said = Set<Text>()
+  for feet in [3, 6, 10, 14, 20, 30, 40] {
+    start = coaxed_to(feet * meter)
+    for lift in 1..=9 {
+      for spin in -3..=8 {
+        hit = after_hit(start, Stroke { lift, spin })
+        if expect_sound_advice(hit) is some(text) { said.add(text) }
+      }
+    }
+  }
+
+  expect said.size == 2
+}
+
+test "a player who misses is sent toward the ▲, whether they stood still or were running" {
+  var said = Set<Text>()
+  for feet in [3, 6, 10, 14, 20, 30, 40] {
+    start = coaxed_to(feet * meter)
+    for move in [Move.step_back, Move.step_in] {
+      for from in 0..160 by 8 {
+        for until in from..200 by 8 {
+          if expect_sound_advice(start, Dash { move, from, until }) is some(text) { said.add(text) }
+        }
+      }
+    }
+  }
+
+  expect said.size == 2
 }
