@@ -24,7 +24,11 @@ pub data Preview {
 // With fewer safe timings than this, another lift may be the better choice.
 const roomy_timings = 8
 
-fn is_incoming(game: Rally) -> Bool { game.shot.flight.hitter is :partner and not game.is_over() }
+// There's nothing more to advise once the ball has dropped too low to hit.
+fn is_incoming(game: Rally) -> Bool {
+  flight = game.shot.flight
+  flight.hitter is :partner and not game.is_over() and flight.ball.at.y >= athlete.lowest_reach
+}
 
 // Where the player should stand for the ball that's coming.
 pub fn stand(game: Rally) -> Int? {

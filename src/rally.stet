@@ -37,6 +37,7 @@ pub type Rally {
   pub readonly timing: Timing? = none,       // of the player's last hit
   pub readonly was_stretched: Bool = false,  // at the partner's last hit
   pub readonly was_in_reach: Bool = false,   // whether the player could have hit this ball
+  pub readonly is_deep: Bool = false,        // whether it got behind its receiver above the waist
   pub readonly wind: Wind = 0,
   gusts: random.Rng,
 }
@@ -184,10 +185,16 @@ pub fn Rally.player_feet_after(self, ticks: Size) -> Int {
 }
 
 fn Rally.play(edit self) {
+  was_high = @shot.flight.ball.at.y > athlete.waist
   @shot.flight.advance()
   @player_feet = @player_feet_after(1)
   receiver = @shot.flight.hitter.other()
   if receiver is :partner { @partner_feet = partner.chase(@partner_feet, @shot.flight) }
+
+  // Where it lands won't tell, since a fast ball that's too short skims past at the ankles.
+  if was_high {
+    @is_deep = receiver.outward(@shot.flight.ball.at.x) > @feet(receiver)
+  }
 
   if @is_over() { return @count_return() }
   if not @shot.flight.is_playable() { return }

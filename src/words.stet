@@ -70,14 +70,11 @@ pub fn ending(game: Rally) -> Text? {
 }
 
 fn unreturned(game: Rally) -> Text {
-  flight = game.shot.flight
-  receiver = flight.hitter.other()
-  is_deep = receiver.outward(flight.ball.at.x) > game.feet(receiver)
-  match receiver {
-    :partner if is_deep => "Too deep! Your partner couldn't get back in time."
+  match game.shot.flight.hitter.other() {
+    :partner if game.is_deep => "Too deep! Your partner couldn't get back in time."
     :partner => "Too short! Your partner couldn't get there in time."
     :player if game.was_in_reach => "You missed. Swing as the marker crosses the solid bar."
-    :player if is_deep => "It went over you. Get back to the ▲ next time."
+    :player if game.is_deep => "It went over you. Get back to the ▲ next time."
     :player => "It dropped in front of you. Get in to the ▲ next time."
   }
 }
