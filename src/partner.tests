@@ -75,3 +75,10 @@ test "the partner runs for where the ball would go in still air, and so is foole
   expect (real - guess).abs() > 2 * speed
   expect chase(guess, flight) == guess and chase(real, flight) != real
 }
+
+test "from 90 m out in the strongest headwind, the partner finds the shot that's there" {
+  from = Point { x: 90 * meter, y: athlete.waist }
+  firm = Stroke { lift: 8, spin: 6 }.launch(:partner, from, 230 * cm)
+  expect athlete.best_stand(Flight(:partner, firm, 5)) is not none
+  expect athlete.best_stand(reply(from, 90 * meter, 5).flight) is not none
+}
