@@ -82,3 +82,14 @@ test "from 90 m out in the strongest headwind, the partner finds the shot that's
   expect athlete.best_stand(Flight(:partner, firm, 5)) is not none
   expect athlete.best_stand(reply(from, 90 * meter, 5).flight) is not none
 }
+
+// A little further out, the net and the doorway leave no room for any shot.
+test "from anywhere out to 110 m, in any wind, the reply lands" {
+  wind = each(-5..=5)
+  for distance in 4000..=11_030 by 190 {
+    for height in [35, 95, 140] {
+      from = Point { x: distance * cm, y: height * cm }
+      expect athlete.best_stand(reply(from, from.x, wind).flight) is not none
+    }
+  }
+}
