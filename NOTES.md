@@ -20,10 +20,11 @@
 4. My partner doesn't cheat: they go by the ball they can see, never run faster than their fixed
    speed, and never hit a ball that's out of their reach.
 5. The ball never passes through the net, a rafter or a wall, however fast it goes.
-6. My partner is friendly: anywhere within 40 m of the net, their return lands on the table. I can
-   get to it if, as they hit, my distance from the net is within 10 m of theirs, even if I run the
-   wrong way for half a second first. Beyond 40 m, the net and the doorway may leave them no shot.
-   If I'm more than 10 m further back or further in, they may have none that's deep or short enough.
+6. My partner is friendly: anywhere within 110 m of the net, their return lands on the table. Beyond
+   that, the net and the doorway may leave them no shot. While they're within 40 m, I can get to it
+   if, as they hit, my distance from the net is within 10 m of theirs, even if I run the wrong way
+   for half a second first. If I'm further off than that, they may have no shot that's deep or short
+   enough.
 
 ## Other rules
 - Each rally starts beside the table with a feed from the partner, which isn't a return. The lift

@@ -44,9 +44,9 @@ arithmetic overflow is checked at run time.
    you are. Where the ball then goes is only tested.
 
 ## What's only tested
-- Rule 6: that your partner's return lands, from out to 40 m, and that you can get to it if your
-  distance from the net is within 10 m of theirs. The tests try the tightest spots at that edge, and
-  random ones inside it.
+- Rule 6: that your partner's return lands, from out to 110 m, and that out to 40 m you can get to
+  it if your distance from the net is within 10 m of theirs. The tests try the tightest spots at that
+  edge, and random ones inside it.
 - The physics: how lift, spin, timing and wind shape a shot, and that a ball flies on when nothing
   is in its way.
 - All of the screen and the keys. The record's arcs, the meter, the dotted arc and the marks on the

@@ -22,8 +22,8 @@ const longest_run = 3 * meter
 const nearest_wanted = 230 * cm
 
 // Where the partner aims, in centimeters past the net, with the likeliest first. The others make up
-// for the wind, or help a flat shot over the net.
-const depths = [80, 105, 55, 130, 30, 155, 5, 180, -20, 205]
+// for the wind, or help a flat shot over the net. From far out, a headwind takes over 2 m off.
+const depths = [80, 105, 55, 130, 30, 155, 5, 180, -20, 205, 230, 255, 280, 305, 330, 355]
 
 // Returns where the partner stands after one more tick of the player's shot.
 pub fn chase(feet: Int, incoming: Flight) -> Int {
