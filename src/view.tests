@@ -95,6 +95,20 @@ test "a terminal that's too small pauses the game, and can still quit" {
   expect game.app.rally.shot.flight.age == 0 and game.session.has_quit()
 }
 
+test "Space doesn't swing while the terminal is too small" {
+  var game = Game()
+  _ = game.press(" ")
+  while coach.approach(game.app.rally)?.ticks != 12 { game.wait(1) }
+  game.session.resize((60, 24))
+  expect game.screen().contains("paused") and game.press(" ").contains("paused")
+
+  game.session.resize((80, 24))
+  while not game.screen().contains("██●██") { game.wait(1) }
+  _ = game.press(" ")
+  while not game.app.rally.is_over() { game.wait(1) }
+  expect game.screen().contains("2 returns")
+}
+
 test "a late Space doesn't start a new rally, and a new rally keeps the record" {
   var game = Game()
   _ = game.press(" ")
