@@ -3,6 +3,8 @@ import ./bot { Bot }
 import ./court { Side, cm, meter }
 import ./frames { Mark }
 import ./rally { Rally }
+import ./record { Shot }
+import ./stroke { Stroke }
 import ./words
 
 // The game on a screen, with no terminal.
@@ -107,6 +109,32 @@ test "Space doesn't swing while the terminal is too small" {
   _ = game.press(" ")
   while not game.app.rally.is_over() { game.wait(1) }
   expect game.screen().contains("2 returns")
+}
+
+// All of a rally that a key or a tick could change.
+fn in_play(game: Rally) -> (Shot, Int, Int, Stroke, Size?) {
+  (game.shot, game.player_feet, game.player_goal, game.stroke, game.swing_age)
+}
+
+test "no key changes a rally that can't be seen, whether or not it's over" {
+  var game = Game()
+  _ = game.press(" ")
+  if each(false, true) {
+    while not game.app.can_start_again() { game.app.tick() }
+  }
+
+  game.session.resize(each((63, 24), (80, 17)))
+  before = in_play(game.app.rally)
+  letters = List.filled_by(95, at => "{Char(u8(32 + at))}")
+  for key in letters + ["\r", left, right, up, down] {
+    if key.lower_ascii() == "q" { continue }
+    _ = game.press(key)
+    game.wait(1)
+    expect in_play(game.app.rally) == before
+
+    // The help and the record would hide the keys that follow.
+    while game.app.screen is not :playing { game.app.toggle_help() }
+  }
 }
 
 test "a late Space doesn't start a new rally, and a new rally keeps the record" {
