@@ -50,4 +50,5 @@
 - The player runs at 3 m a second. The partner watches a shot for 0.3 s, and then runs at 0.75.
 - A tie leaves the earlier record. Distances are shown rounded down to 0.1 m.
 - For 0.8 s after a rally ends, Space does nothing, so that a late swing doesn't start the next.
-- The game stands still on the help and record screens, and while the terminal is too small.
+- The game stands still on the help and record screens, and while the terminal is too small. Then
+  you can still pause or quit, but no key changes the rally.

@@ -29,9 +29,10 @@ const help = """
 
 // This runs again after every key or timer, so the state changes only inside a handler.
 pub fn show(edit app: App) {
-  ui.intercept_keys(event => event is :key(key, :plain) and press(edit app, key))
   ui.with_size((columns, rows) => {
-    if columns < least_columns or rows < least_rows {
+    has_room = columns >= least_columns and rows >= least_rows
+    ui.intercept_keys(event => event is :key(key, :plain) and press(edit app, key, has_room))
+    if not has_room {
       ui.text("The game is paused until the terminal is at least {least_columns} by {least_rows}.")
     } else {
       if app.screen is :playing and ui.every("tick", 1s / ball.ticks_per_second) { app.tick() }
@@ -44,18 +45,18 @@ pub fn show(edit app: App) {
   })
 }
 
-// Returns false for a key that does nothing.
-fn press(edit app: App, key: tui.Key) -> Bool {
+// Returns false for a key that does nothing. Without room to show the rally, none changes it.
+fn press(edit app: App, key: tui.Key, has_room: Bool) -> Bool {
   lowered: tui.Key = if key is :char(letter) { :char(letter.lower_ascii()) } else { key }
   match lowered {
     :char('q') => ui.quit()
-    :char(' ') | :enter => app.act()
+    :char(' ') | :enter if has_room => app.act()
     :char('r') => app.toggle_record()
     :escape if app.screen is :record(_) => app.toggle_record()
     :left if app.screen is :record(_) => app.browse_record(-1)
     :right if app.screen is :record(_) => app.browse_record(1)
     :char('p') | :char('?') | :escape => app.toggle_help()
-    else => return app.screen is :playing and press_in_rally(edit app, lowered)
+    else => return has_room and app.screen is :playing and press_in_rally(edit app, lowered)
   }
 
   true

@@ -91,7 +91,7 @@ test "nothing moves while the game is paused" {
 
 test "a terminal that's too small pauses the game, and can still quit" {
   var game = Game(each((63, 24), (80, 17)))
-  expect game.press(" ").contains("paused")
+  expect game.press("p").contains("paused") and game.app.screen is :playing
   game.wait(10)
   _ = game.press("q")
   expect game.app.rally.shot.flight.age == 0 and game.session.has_quit()
