@@ -8,7 +8,12 @@
   of a hit. An exchange is two returns in a row, one by each, and is as wide as the *smaller* of its
   two gaps, since only that much has been returned from by both.
 - **Does a return count if it bounces once and then isn't played?** Here it does, as in table
-  tennis, so it can complete an exchange even though it ends the rally.
+  tennis, so it can complete an exchange even though it ends the rally. That includes a shot that
+  beats the partner, and one that bounces and then hits a rafter, which the meter shows in red. The
+  other choice is to count only a return that's played back.
+- **Should a ball be hittable between two ticks?** Reach is checked 50 times a second, so a ball can
+  cut a corner of it unplayed, and a shot from about 67 m or more can jump all of it. Someone on
+  the ▲ or the △ always meets the ball. Checking its whole path would be more forgiving to both.
 - **Should the record outlast the program?** SPEC.md names no file, so nothing is saved. The record
   lasts until you quit, and is printed then.
 
@@ -40,7 +45,8 @@
   lamps are only scenery.
 - The partner aims to send the player as far back as they are themselves, or short if they were
   stretched, but never more than 3 m from where the player is, or nearer than 2.3 m to the net. If
-  no stroke carries just that far, the player may have further to run.
+  no stroke carries just that far, the player may have further to run: up to about 7 m, within
+  rule 6's limits of 40 m and 10 m.
 - The wind blows only outdoors, at up to 5 m a second. It changes only as the partner hits, by 2 at
   most. The meter and the dotted arc allow for it. The partner allows for it when aiming, but not
   when running.
@@ -48,6 +54,8 @@
 - Both friends can reach from 50 cm ahead of their feet to 30 cm behind, and from 35 to 140 cm up.
   A ball that has dropped below the table, less than 30 cm from its end, is out of reach.
 - The player runs at 3 m a second. The partner watches a shot for 0.3 s, and then runs at 0.75.
+- A missed ball is called too deep if it was behind its receiver as it dropped to the waist, and too
+  short if it was still in front, wherever it then lands.
 - A tie leaves the earlier record. Distances are shown rounded down to 0.1 m.
 - For 0.8 s after a rally ends, Space does nothing, so that a late swing doesn't start the next.
 - The game stands still on the help and record screens, and while the terminal is too small. Then

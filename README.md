@@ -23,7 +23,8 @@ back as they are, and you need that room, since a shot carries further from furt
 
 ## What's proved
 The numbers are those of the rules in NOTES.md. Each proof covers the calls that return, and
-arithmetic overflow is checked at run time.
+arithmetic overflow is checked at run time. The game moves in ticks, and that there are 50 of them
+in a second is only tested.
 
 1. A shot is counted as a return exactly when it has had one bounce, on the far half, by the end of
    its flight (the opening feed never is). Nobody hits a ball before that bounce, or after a second.
@@ -36,8 +37,9 @@ arithmetic overflow is checked at run time.
    them is only tested.
 4. Your partner never moves faster than 0.75 m a second, and only to chase your shot. Two shots that
    look the same move them the same way, whatever the wind. Nobody hits a ball outside the reach
-   that NOTES.md gives, and your partner hits every playable ball within it. That they predict the
-   right place is only tested.
+   that NOTES.md gives, and your partner hits every playable ball that's within it at the end of a
+   tick. A fast one can slip through between two ticks. That they predict the right place is only
+   tested.
 5. In each tick, the ball's straight path touches no part of the net, a rafter, a wall, the roof or
    the table's edge, as NOTES.md places them, or else the ball stops and the flight ends.
 6. Only your partner's aim is proved: the place that they try to send you is at most 3 m from where
@@ -51,6 +53,7 @@ arithmetic overflow is checked at run time.
   is in its way.
 - All of the screen and the keys. The record's arcs, the meter, the dotted arc and the marks on the
   ground are read back from the screen, and compared with what the ball really does.
+- The advice after a miss: that it points toward the place to meet the ball.
 
 ## The code
 In src/, `court`, `ball`, `flight` and `stroke` are the physics, and `athlete`, `partner`, `rally`
