@@ -1,21 +1,9 @@
 # Notes
 
 ## Open questions
-- **How far may the player stray and still expect a ball they can get to?** A player who lobs and
-  then runs off can outrun the partner's return. Rule 6 allows 10 m, since the first misses come
-  just short of 11 m.
-- **What is "the distance"?** It's taken to be the gap between the two friends' feet at the moment
-  of a hit. An exchange is two returns in a row, one by each, and is as wide as the *smaller* of its
-  two gaps, since only that much has been returned from by both.
-- **Does a return count if it bounces once and then isn't played?** Here it does, as in table
-  tennis, so it can complete an exchange even though it ends the rally. That includes a shot that
-  beats the partner, and one that bounces and then hits a rafter, which the meter shows in red. The
-  other choice is to count only a return that's played back.
-- **Should a ball be hittable between two ticks?** Reach is checked 50 times a second, so a ball can
-  cut a corner of it unplayed, and a shot from about 67 m or more can jump all of it. Someone on
-  the ▲ or the △ always meets the ball. Checking its whole path would be more forgiving to both.
-- **Should the record outlast the program?** SPEC.md names no file, so nothing is saved. The record
-  lasts until you quit, and is printed then.
+- **What if the disk is too slow to save a record by the end of its rally?** Waiting for it would
+  make play stutter. So the game waits a quarter of a second at most, while the ball is dead, and
+  then plays on and says "Record not saved" until it is. Being killed in that time loses it.
 
 ## What must always hold
 1. A return counts only after exactly one bounce, on the far half, and nobody plays a ball before
@@ -30,10 +18,23 @@
    if, as they hit, my distance from the net is within 10 m of theirs, even if I run the wrong way
    for half a second first. If I'm further off than that, they may have no shot that's deep or short
    enough.
+7. Nothing I do in practice ever changes my record, on screen or saved.
+8. My saved record never shrinks or is left half written, and comes back with exactly the arcs I
+   played. A file that's unreadable, or isn't a whole record that keeps the rules, is never
+   overwritten.
+9. At every practice distance the feed lands, I can get to it, and some stroke of mine keeps the
+   rally going.
 
 ## Other rules
-- Each rally starts beside the table with a feed from the partner, which isn't a return. The lift
-  and the spin start afresh too.
+### Play
+- A real rally starts 4.8 m apart, with lift 5 and no spin. Every rally opens with a feed from the
+  partner, which isn't a return.
+- The distance is the gap between the two friends' feet at the moment of a hit. An exchange is two
+  returns in a row, one by each, and is as wide as the smaller of its two gaps.
+- A return that bounces once counts even if it isn't played, as when it beats the partner or goes on
+  to hit a rafter.
+- Reach is checked once a tick, so a fast ball can slip through it. Someone on the ▲ or the △ always
+  meets the ball.
 - The pace of a shot is chosen for the player, to reach the far half in still air.
 - The table ends 1.37 m from the net on each side. It's 6 cm thick, its top is 76 cm up, and the net
   stands 15 cm above that.
@@ -58,5 +59,36 @@
   short if it was still in front, wherever it then lands.
 - A tie leaves the earlier record. Distances are shown rounded down to 0.1 m.
 - For 0.8 s after a rally ends, Space does nothing, so that a late swing doesn't start the next.
-- The game stands still on the help and record screens, and while the terminal is too small. Then
-  you can still pause or quit, but no key changes the rally.
+- The game stands still on the help, the record and the practice list, and while the terminal is too
+  small. Then you can still pause or quit, but no key changes the rally.
+- Leaving the record or the list goes to the pause screen if a ball is in the air.
+
+### The saved record
+- A missing file means no record. The first record makes the file, and its folders.
+- A new record is saved by the time its rally ends or is abandoned, and on Q, Ctrl-C, SIGTERM or a
+  closed terminal. Being killed outright may lose the rally in progress, but nothing earlier. Saving
+  never makes play stutter.
+- When two games share a file, the wider record stays in it, and a tie keeps the one saved first. A
+  game doesn't show the other's record until it's started again.
+- If the file can't be used at the start, the game names it on standard error and exits with 1. It
+  also exits with 1 if there's neither a home folder nor `--record`.
+- If saving fails, play goes on, and the screen says "Record not saved" until a later try works.
+  There's one every second, and each may take 10 s. Quitting tries again. If that fails, it prints
+  why, and Q exits with 1.
+
+### Practice
+- The list has "Real rally", then 10 m, 15 m and so on, up to the first that's wider than the record,
+  but never beyond 80 m. It opens on what's being played, and ↑ ↓ stop at its ends. Space or Enter
+  abandons the present rally for the chosen one. T or Escape leaves it, changing nothing.
+- Each friend starts half the distance from the net, already in view. The air is calm for the feed,
+  and the wind gets up as usual after that.
+- Each practice rally waits for Space before the feed, and that Space isn't a swing. While it waits
+  the player can't move, but can set lift and spin.
+- Lift and spin carry over between practice rallies until you quit.
+- After a miss, Space sets up the same distance again.
+- The top line says "practice" in place of the record, and never shows the ★.
+
+### Looks
+- A head is joined to its body at every size, the doorways are shown open, and a label on the ruler
+  is shown whole or not at all.
+- The record's older arcs fade. ↑ ↓ jump ten returns forward and back, stopping at the ends.
