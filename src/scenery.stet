@@ -140,7 +140,9 @@ fn draw_ruler(edit picture: Picture, lens: Lens) {
   row = lens.ground_row() + 1
   picture.wash(0, lens.columns, row, row, :rgb(22, 22, 26))
   for x in lens.marks(lens.ruler_spacing()) {
-    column = lens.column(x)
-    if column >= 0 { picture.write(column, row, "╵{x.abs() / meter}m", faint) }
+    (column, label) = (lens.column(x), "╵{x.abs() / meter}m")
+
+    // A label that was cut would read as another number.
+    if 0 <= column <= lens.columns - label.char_count() { picture.write(column, row, label, faint) }
   }
 }

@@ -36,3 +36,21 @@ test "the rafters and the walls are drawn where they stop the ball, and nowhere 
     }
   }
 }
+
+test "a label on the ruler is shown whole or not at all" {
+  columns = each(64, 80, 120)
+  for feet in 2 * meter..70 * meter by 37 * cm {
+    ruler = shown(feet, columns, 13).lines()[12]
+    expect ruler.words().all(label => label.starts_with("╵") and label.ends_with("m"))
+  }
+}
+
+test "a label that just fits is shown" {
+  // A column is 50 cm wide, so the mark for 30 m is at column 60.
+  columns = each(63, 64)
+  camera = Camera { left: 0, right: columns * 50 * cm }
+  var picture = Picture(columns, 3), frame = tui.Frame.new((columns, 3))
+  draw_ruler(edit picture, Lens { camera, columns, rows: 3 })
+  picture.paint(edit frame)
+  expect frame.text().trim_end().ends_with(if columns == 64 { "╵30m" } else { "╵25m" })
+}
