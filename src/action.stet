@@ -36,11 +36,12 @@ pub fn draw_friend(edit picture: Picture, lens: Lens, side: Side, feet: Int, pos
   }
 
   // Each part's back, front, bottom and top, in centimeters ahead of the feet and above the ground.
+  // One part ends just where the next begins, or a tall screen would show a gap between them.
   parts = [
     (-15, -15, 0, 75, trousers),
     (stride, stride, 0, 75, trousers),
-    (-15, stride, 60, 75, trousers),
-    (-15, 10, 80, 135, shirt(side)),
+    (-15, stride, 60, 80, trousers),
+    (-15, 10, 80, 145, shirt(side)),
     (-5, 10, 145, 170, skin),
     (-5, 10, 166, 175, hair),
     (min(bat_ahead, 15), max(bat_ahead, -15), bat_height, bat_height, skin),

@@ -23,3 +23,11 @@ pub fn marks(frame: tui.Frame, top: Int = 0) -> List<Mark> {
 }
 
 pub fn Mark.is_dots(self) -> Bool { @letter is '⠁'..='⣿' }
+
+// The letter and the style of each cell in this column, from the top down.
+pub fn column_of(frame: tui.Frame, column: Int) -> List<(Char, tui.Style)> {
+  frame.runs().map(runs => {
+    cells = runs.flat_map(run => run.text.char_list().map(letter => (letter, run.style)))
+    cells.get(column) else (' ', tui.Style {})
+  })
+}
