@@ -94,16 +94,14 @@ fn draw_car(edit picture: Picture, lens: Lens, x: Int, paint: Color) {
 fn draw_hall(edit picture: Picture, lens: Lens) {
   (left, right) = (lens.column(court.back_door), lens.column(court.front_door))
   ground = lens.ground_row()
-  picture.wash(left, right, lens.row(court.roof_height), ground, hall_wall)
-  picture.wash(left, right, lens.row(90 * cm), ground, paneling)
+
+  // The end columns are the doorways, where the evening shows through.
+  picture.wash(left + 1, right - 1, lens.row(court.roof_height), ground, hall_wall)
+  picture.wash(left + 1, right - 1, lens.row(90 * cm), ground, paneling)
   picture.wash(left, right, ground, ground, :rgb(134, 92, 50))
   for x in [-1125, -750, -275, 0, 225, 610, 940].map(x => x * cm) {
     (first, last) = (lens.column(x - 40 * cm), lens.column(x + 40 * cm))
     picture.wash(first, last, lens.row(440 * cm), lens.row(360 * cm), :rgb(40, 48, 82))
-  }
-
-  for column in [left, right] {
-    picture.wash(column, column, lens.row(court.door_top), ground - 1, :rgb(84, 70, 56))
   }
 }
 

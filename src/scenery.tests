@@ -1,12 +1,15 @@
 import ./camera { Camera }
 import ./court { Point }
+import ./frames
 
-fn shown(feet: Int, columns: Size, rows: Size) -> Text {
+fn drawn(feet: Int, columns: Size, rows: Size) -> tui.Frame {
   var picture = Picture(columns, rows), frame = tui.Frame.new((columns, rows))
   draw(edit picture, Lens { camera: Camera.around(feet, feet), columns, rows })
   picture.paint(edit frame)
-  frame.text()
+  frame
 }
+
+fn shown(feet: Int, columns: Size, rows: Size) -> Text { drawn(feet, columns, rows).text() }
 
 test "the parking lot comes into view as the friends move apart" {
   (near, far) = (shown(2 * meter, 80, 19), shown(30 * meter, 80, 19))
@@ -53,4 +56,22 @@ test "a label that just fits is shown" {
   draw_ruler(edit picture, Lens { camera, columns, rows: 3 })
   picture.paint(edit frame)
   expect frame.text().trim_end().ends_with(if columns == 64 { "╵30m" } else { "╵25m" })
+}
+
+test "the sky shows through each doorway, from the lintel to the floor" {
+  (columns, rows) = each((64, 13), (80, 19), (120, 31))
+  feet = each(10, 15, 25) * meter
+  lens = Lens { camera: Camera.around(feet, feet), columns, rows }
+  var sky = Picture(columns, rows), outdoors = tui.Frame.new((columns, rows))
+  draw_sky(edit sky, lens)
+  draw_lawn(edit sky, lens)
+  draw_parking_lot(edit sky, lens)
+  sky.paint(edit outdoors)
+
+  (top, bottom) = (lens.row(court.door_top) + 1, lens.ground_row())
+  for door in [court.back_door, court.front_door].map(x => lens.column(x)) {
+    doorway = frames.column_of(drawn(feet, columns, rows), door)
+    expect doorway[top..bottom] == frames.column_of(outdoors, door)[top..bottom]
+    expect doorway[top - 2].0 == '█'
+  }
 }
