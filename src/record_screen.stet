@@ -10,9 +10,23 @@ import ./record { Record, Shot }
 import ./scenery
 import ./words
 
-table faded(side: Side) -> Color {
-  :player  => :rgb(70, 140, 144)
-  :partner => :rgb(156, 96, 136)
+// An arc fades from its hitter's tint to this, which barely shows against the hall and the sky.
+const dusk = [66, 62, 78]
+const returns_to_fade = 12
+
+table tint(side: Side) -> [Int; 3] {
+  :player  => [70, 140, 144]
+  :partner => [156, 96, 136]
+}
+
+// The color of a dotted arc that has this many newer dotted ones in front of it.
+fn faded(side: Side, age: Size) -> Color {
+  share = min(age, returns_to_fade)
+  mixed = List.filled_by(3, at => {
+    u8((tint(side)[at] * (returns_to_fade - share) + dusk[at] * share) / returns_to_fade)
+  })
+
+  :rgb(mixed[0], mixed[1], mixed[2])
 }
 
 // `shown` is the position of the last shot to draw.
@@ -58,12 +72,12 @@ fn camera_for(shots: [Shot]) -> Camera {
   Camera.around(player_feet, partner_feet)
 }
 
-// The last two shots are drawn in full, and those before them are dotted.
+// The last two shots are drawn in full, and those before them are dotted, and fainter with age.
 fn draw_shots(edit picture: Picture, lens: Lens, shots: [Shot]) {
   for at, shot in shots {
     (hitter, arc) = (shot.flight.hitter, shot.flight.arc())
     if at < shots.size - 2 {
-      action.draw_dotted_arc(edit picture, lens, arc, faded(hitter))
+      action.draw_dotted_arc(edit picture, lens, arc, faded(hitter, shots.size - 3 - at))
     } else {
       action.draw_arc(edit picture, lens, arc, action.shirt(hitter))
     }

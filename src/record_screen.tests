@@ -60,7 +60,7 @@ test "the arcs are where the ball really went, and nowhere else" {
     var unexplained = marks.filter(mark => mark.is_dots())
     for at, shot in watched[..shown + 1] {
       is_full = at >= shown - 1
-      color = if is_full { action.shirt(shot.hitter) } else { faded(shot.hitter) }
+      color = if is_full { action.shirt(shot.hitter) } else { faded(shot.hitter, shown - 2 - at) }
       unexplained.retain(mark => not (mark.color == color and is_on_path(mark, lens, shot.path)))
       for tick, point in shot.path {
         if is_full or tick % 4 == 0 { expect cells.has((lens.column(point.x), lens.row(point.y))) }
@@ -102,4 +102,18 @@ test "the headline is the narrower of the last two shots" {
   (record, watched) = watch(8)
   widest = words.meters(min(watched[6].gap, watched[7].gap))
   expect screen(record, each(0, 7)).text().contains("Widest exchange: {widest}")
+}
+
+fn brightness(color: Color) -> Int {
+  :rgb(red, green, blue) = color else panic("an arc's color has its own mix")
+  Int(red) + green + blue
+}
+
+test "an arc gets fainter with each return after it, until it's half as bright at most" {
+  side = each(Side.all)
+  for age in 0..100 {
+    (newer, older) = (brightness(faded(side, age)), brightness(faded(side, age + 1)))
+    expect newer < brightness(action.shirt(side))
+    expect if age < 12 { older < newer } else { 2 * older <= brightness(action.shirt(side)) }
+  }
 }
