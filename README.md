@@ -14,7 +14,7 @@ It needs a Unicode terminal of at least 64 by 18, and looks best in full color.
 | Space | Swing, as the ● crosses the solid part of the meter. Early goes long, and late goes short. |
 | ↑ ↓ or W S | Lift: how high the ball flies. |
 | A D | Spin. Topspin carries the ball further after its bounce, and backspin checks it. |
-| R | The record and the arcs that led to it. ← → step through its shots. |
+| R | The record and the arcs that led to it. ← → step through its shots, and ↑ ↓ jump ten. |
 | P, Q | Pause and help, quit. |
 
 The dotted arc is the shot you've chosen, and the △ is where it would send your partner. They can

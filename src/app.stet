@@ -83,9 +83,9 @@ pub fn App.toggle_record(edit self) {
   }
 }
 
-// Shows an earlier or a later shot of the record, if there is one.
+// Shows an earlier or a later shot of the record, stopping at its ends.
 pub fn App.browse_record(edit self, by: Int) {
-  if @screen is :record(shown) and 0 <= shown + by < @record.shots.size {
-    @screen = :record(shown + by)
+  if @screen is :record(shown) and not @record.shots.is_empty() {
+    @screen = :record((shown + by).clamp(0, @record.shots.size - 1))
   }
 }

@@ -50,7 +50,7 @@ pub fn show(record: Record, shown: Size) {
       ", {words.meters(shot.gap())} apart, lift {shot.stroke.lift}, {words.spin(shot.stroke.spin)}"
     ),
   ])
-  line([muted("←→ step through the rally   R back   Q quit")])
+  line([muted("←→ step   ↑↓ jump ten   R back   Q quit")])
 }
 
 fn show_no_record() {

@@ -55,6 +55,8 @@ fn press(edit app: App, key: tui.Key, has_room: Bool) -> Bool {
     :escape if app.screen is :record(_) => app.toggle_record()
     :left if app.screen is :record(_) => app.browse_record(-1)
     :right if app.screen is :record(_) => app.browse_record(1)
+    :down if app.screen is :record(_) => app.browse_record(-10)
+    :up if app.screen is :record(_) => app.browse_record(10)
     :char('p') | :char('?') | :escape => app.toggle_help()
     else => return has_room and app.screen is :playing and press_in_rally(edit app, lowered)
   }

@@ -373,7 +373,7 @@ test "the wind is shown once the partner is outdoors" {
 
 test "before any exchange, the record says that there's none" {
   var game = Game()
-  expect game.press("r{left}{right}").contains("No record yet")
+  expect game.press("r{left}{right}{up}{down}").contains("No record yet")
   expect game.press("r").contains("Space to play")
 }
 
@@ -395,6 +395,18 @@ test "the record shows the widest exchange, and steps through the shots that led
   age = game.app.rally.shot.flight.age
   game.wait(5)
   expect game.press(" ").contains("Space to play") and game.app.rally.shot.flight.age == age
+}
+
+test "↑ and ↓ jump ten returns through the record, and stop at its ends" {
+  var game = Game((64, 18))
+  _ = game.press(" ")
+  game.skip_until(Bot(80 * cm), app => app.record.shots.size == 85)
+  expect game.press("r").contains("Return 85 of 85")
+  expect game.press(down).contains("Return 75 of 85")
+  expect game.press("{up}{up}").contains("Return 85 of 85")
+  expect game.press(down.repeat(8) + left).contains("Return 4 of 85")
+  expect game.press(down).contains("Return 1 of 85")
+  expect game.press(up).contains("Return 11 of 85")
 }
 
 type Input = left | right | up | down | a | d | space | p | r | escape | wait(u8) | resize(u8, u8)
