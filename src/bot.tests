@@ -1,8 +1,9 @@
 // A player for tests, who goes by the coach's advice and has only the keys' moves.
 import random
 import ./coach
-import ./court { cm }
+import ./court { cm, meter }
 import ./rally { Move, Rally }
+import ./record { Record }
 import ./stroke { Stroke }
 
 // `step` is how far it tries to draw the partner back with each shot, and `wobble` is the standard
@@ -49,6 +50,18 @@ fn Bot.choose(edit self, game: Rally) {
 pub fn Bot.play_tick(edit self, edit game: Rally) {
   if @next_move(game) is some(move) { game.make_move(move) }
   game.tick()
+}
+
+// Plays a real rally until its record is at least this wide. Each seed has its own wind.
+pub fn record_of(distance: Int, seed: Int = 1) -> Record {
+  var game = Rally(seed), player = Bot(meter), record = Record.new()
+  while record.distance < distance {
+    if game.is_over() { panic("the rally ended") }
+    player.play_tick(edit game)
+    record.consider(game.returns)
+  }
+
+  record
 }
 
 // Whether a player who takes half a second to react then reaches the ball. Until they react, they

@@ -8,10 +8,10 @@ import ./partner
 import ./record { Shot }
 import ./stroke { Lift, Stroke, Timing }
 
-const starting_stand = 240 * cm
+pub const starting_stand = 240 * cm
 
 // This is 3 m a second.
-const player_speed = 60_000
+pub const player_speed = 60_000
 
 // A terminal doesn't say when a key is let go, so each press or repeat asks for one more step.
 const step_length = 50 * cm

@@ -27,6 +27,18 @@ pub type Record { pub readonly distance: Int = 0, pub readonly shots: List<Shot>
 
 pub fn Record.new() -> Record { Record {} }
 
+// The record that this rally set with its last return. Returns none if that didn't set one.
+pub fn Record.of_rally(take shots: List<Shot>) -> Record? {
+  claim if result is some(record) { record.shots == shots }
+
+  distance = try last_exchange(shots)
+  for count in 0..shots.size {
+    if last_exchange(shots[..count]) is some(earlier) and earlier >= distance { return none }
+  }
+
+  Record { distance, shots }
+}
+
 // Takes the exchange at the end of this rally as the record, if it's wider. A tie isn't.
 pub fn Record.consider(edit self, rally: [Shot]) {
   claim @distance >= old @distance

@@ -41,3 +41,9 @@ test "a tie leaves the earlier record" {
   record.consider([shot(:partner, 7), shot(:player, 6)])
   expect record.shots == first
 }
+
+test "a rally is a record only if it ends with its widest exchange" {
+  rally = [shot(:player, 5), shot(:partner, 8), shot(:player, 9), shot(:partner, each(6, 8))]
+  expect Record.of_rally(rally[..3]) == record_after(rally)
+  expect Record.of_rally(rally) is none and Record.of_rally(rally[..each(0, 1)]) is none
+}
