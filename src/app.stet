@@ -29,11 +29,11 @@ pub type App {
   }
 
 // The seed decides the wind.
-pub fn App.new(seed: Int) -> App {
-  claim result.record.distance == 0
+pub fn App.new(seed: Int, take saved: Record = Record.new()) -> App {
+  claim result.record == saved
 
   rally = Rally(seed)
-  App { camera: camera_for(rally), rally, record: Record.new(), seed }
+  App { camera: camera_for(rally), rally, record_to_beat: saved.distance, record: saved, seed }
 }
 
 fn camera_for(rally: Rally) -> Camera { Camera.around(rally.player_feet, rally.partner_feet) }

@@ -1,4 +1,5 @@
-// Plays the built program, PROGRAM, on a terminal of its own: one exchange, then the record.
+// Plays the built program, PROGRAM, on a terminal of its own: one exchange, then the record, and
+// then a second game that has it too.
 import exec
 import net
 import settings
@@ -29,8 +30,10 @@ fn set_a_record(terminal: net.Conn, edit screen: tui.Pane) {
   panic("no swing set a record")
 }
 
-fn main() {
-  program = settings.program("PROGRAM") else panic("PROGRAM isn't set")
+// Starts a game in the script's empty folder, sets a record unless it has one, looks at that and
+// quits.
+fn run_game(has_record: Bool) {
+  program = settings.text("PROGRAM") else panic("PROGRAM isn't set")
   options = exec.Start {
     input: :terminal,
     output: :terminal,
@@ -39,12 +42,11 @@ fn main() {
     input_permit: exec.any_input(),
   }
 
-  // To pass arguments, write "{program} ARG" in place of `program`.
-  :started(child) = exec.start(program, options) else panic("it didn't start")
+  :started(child) = exec.start("{program} --record a/b/mine", options) else panic("it didn't start")
   terminal = Exec.stream(child, :input) else panic("it has no terminal")
   var screen = tui.Pane.new(80, 24, 0)
   _ = wait_for(terminal, edit screen, ["Space to play"])
-  set_a_record(terminal, edit screen)
+  if not has_record { set_a_record(terminal, edit screen) }
   terminal.add("r".bytes)
   _ = wait_for(terminal, edit screen, ["Return 2 of 2: partner"])
   terminal.add("q".bytes)
@@ -53,4 +55,9 @@ fn main() {
   // Read to the end, since it can't end while the terminal's buffer is full.
   while tasks.limit_waits(10s, () => terminal.next()) is not none {}
   if not exec.wait_for_end(child) is :exited(0) { panic("it didn't end cleanly") }
+}
+
+fn main() {
+  run_game(has_record: false)
+  run_game(has_record: true)
 }

@@ -1,0 +1,175 @@
+// These tests run whole games, which share a simulated disk and can be killed.
+import extra/tui
+import server/scenarios {
+  HostProcess, becomes_true, main_host, read_file_bytes, remove_file, start_command, wait,
+  write_file,
+}
+import ./bot { Bot }
+import ./court { cm, meter }
+import ./main
+import ./rally { Move, Rally }
+import ./record { Record }
+import ./record_bytes
+import ./words
+
+with scenarios
+
+fn on_a_machine(scene: fn()) { scenarios.run(main.main, autostart: false, scene) }
+
+fn screen(game: HostProcess) -> Text {
+  var pane = tui.Pane.new(80, 24, 0)
+  _ = pane.push(game.terminal_output().bytes)
+  pane.frame(0).text()
+}
+
+fn start_game(arguments: Str = "--record a/b/mine") -> HostProcess {
+  game = start_command(arguments, has_terminal: true)
+  expect becomes_true(1s, () => screen(game).contains("Space to play"))
+  game
+}
+
+fn press(game: HostProcess, keys: Str) -> Text {
+  game.type_text(keys)
+  wait(100ms)
+  screen(game)
+}
+
+fn quit(game: HostProcess) -> Int? {
+  game.type_text("q")
+  game.wait_for_exit(30s)
+}
+
+table key_for(move: Move) -> Str {
+  :step_back => "\x1b[D"
+  :step_in   => "\x1b[C"
+  :more_lift => "w"
+  :less_lift => "s"
+  :more_spin => "d"
+  :less_spin => "a"
+  :swing     => " "
+}
+
+// Presses Space, and types what a bot would do in the same rally, until it has an exchange this
+// wide. Returns that record, with the ball still in the air. The game has its own wind, so this
+// only works indoors.
+fn play(game: HostProcess, distance: Int, start: Rally = Rally(1)) -> Record {
+  var mirror = copy start, player = Bot(meter), record = Record.new()
+  game.type_text(" ")
+  wait(10ms)
+  while record.distance < distance {
+    if player.next_move(mirror) is some(move) {
+      game.type_text(key_for(move))
+      mirror.make_move(move)
+    }
+
+    wait(20ms)
+    mirror.tick()
+    record.consider(mirror.returns)
+  }
+
+  record
+}
+
+// The wind that a shot stores differs from game to game, and indoors it moves nothing.
+fn arcs(record: Record) -> List<List<court.Point>> { record.shots.map(shot => shot.flight.arc()) }
+
+fn saved_record(path: Str = "a/b/mine") -> Record {
+  record_bytes.decode(read_file_bytes(path) else panic("it's missing")) else panic("it isn't whole")
+}
+
+test "a game without a record makes nothing and prints nothing" {
+  on_a_machine(() => {
+    game = start_game()
+    expect quit(game) == 0 and screen(game).trim() == ""
+    expect not main_host().edit_disk(disk => disk.is_folder("a"))
+  })
+}
+
+type Goodbye = q | ctrl_c | sigterm | hangup | end_of_input
+
+test "a record in the rally that's still going is there next time, however the game ends" {
+  goodbye = each(Goodbye.all)
+  on_a_machine(() => {
+    game = start_game()
+    played = play(game, 1)
+    shown = press(game, "r")
+    _ = press(game, "r")
+    match goodbye {
+      :q => game.type_text("q")
+      :ctrl_c => game.type_text("\x03")
+      :sigterm => game.signal(:term)
+      :hangup => game.signal(:hup)
+      :end_of_input => game.close_input()
+    }
+
+    expect game.wait_for_exit(1s) is some(code) and (code == 0) == (goodbye is :q)
+    expect screen(game).trim() == "Your widest exchange was 4.8 m."
+    expect arcs(saved_record()) == arcs(played)
+
+    next = start_game()
+    expect screen(next).contains("record 4.8 m") and not screen(next).contains("★")
+    expect press(next, "r") == shown and shown.contains("Return 2 of 2: partner")
+    expect quit(next) == 0 and screen(next).trim() == "Your widest exchange was 4.8 m."
+  })
+}
+
+test "without --record, it's kept in the usual place for saved data" {
+  (setting, path) = each(
+    ("XDG_DATA_HOME=/data", "/data/longest-rally/record"),
+    ("XDG_DATA_HOME=", "/home/ann/.local/share/longest-rally/record"),
+  )
+
+  scenarios.run(main.main, autostart: false, settings: ["HOME=/home/ann", setting], () => {
+    game = start_game("")
+    _ = play(game, 1)
+    expect quit(game) == 0 and saved_record(path).distance == 480 * cm
+    expect screen(start_game("")).contains("record 4.8 m")
+  })
+}
+
+test "of two games on one file, the wider record stays, whichever quits first" {
+  set_time_limit(120s)
+  order = each("wide first", "narrow first", "at once")
+  on_a_machine(() => {
+    (first, second) = (start_game(), start_game())
+    wide = play(first, 12 * meter)
+    first.type_text("p")  // Or the ball that's in the air would widen it.
+    if order == "wide first" { expect quit(first) == 0 }
+    expect play(second, 8 * meter).distance < wide.distance
+    if order == "narrow first" { expect quit(second) == 0 }
+    for game in [first, second] {
+      if game.exit_code() is none { game.type_text("q") }
+    }
+
+    expect first.wait_for_exit(1s) == 0 and second.wait_for_exit(1s) == 0
+    expect arcs(saved_record()) == arcs(wide)
+    expect screen(start_game()).contains("record {words.meters(wide.distance)}")
+  })
+}
+
+test "a file that isn't a record is named, and left as it was" {
+  good = record_bytes.encode(bot.record_of(1))
+  contents = each(copy "hello".bytes, List<u8>(), copy good[..good.size / 2])
+  on_a_machine(() => {
+    write_file("a/b/mine", contents)
+    ran = scenarios.run_command("--record a/b/mine")
+    expect ran.exit_code == 1 and ran.stdout == "" and ran.stderr.contains("a/b/mine")
+    expect read_file_bytes("a/b/mine") == contents
+  })
+}
+
+test "if the record can't be saved, Q says why and fails" {
+  is_removed = each(false, true)
+  on_a_machine(() => {
+    game = start_game()
+    write_file("a/b/mine", "hello")
+    _ = play(game, 1)
+    if is_removed {
+      remove_file("a/b/mine")
+      expect quit(game) == 0 and saved_record().distance == 480 * cm
+    } else {
+      expect quit(game) == 1 and read_file_bytes("a/b/mine") == "hello".bytes
+      expect screen(game).contains(`can't save the record: "a/b/mine": it isn't a whole record`)
+    }
+  })
+}
