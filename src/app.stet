@@ -55,6 +55,11 @@ pub fn App.tick(edit self) {
 
 pub fn App.make_move(edit self, move: Move) { @rally.make_move(move) }
 
+// Whether the rally that set the record is still going, and so may widen it.
+pub fn App.is_record_rally_on(self) -> Bool {
+  @record.distance > @record_to_beat and not @rally.is_over()
+}
+
 pub fn App.can_start_again(self) -> Bool { @ticks_since_end >= time_to_look }
 
 // Does what Space does: goes back to the game, starts a new rally or swings.

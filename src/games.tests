@@ -1,10 +1,11 @@
 // These tests run whole games, which share a simulated disk and can be killed.
 import extra/tui
 import server/scenarios {
-  HostProcess, becomes_true, main_host, read_file_bytes, remove_file, start_command, wait,
-  write_file,
+  HostProcess, becomes_true, main_host, power_loss, read_file_bytes, remove_file, set_disk_fault,
+  start_command, wait, write_file,
 }
 import ./bot { Bot }
+import ./coach
 import ./court { cm, meter }
 import ./main
 import ./rally { Move, Rally }
@@ -158,12 +159,35 @@ test "a file that isn't a record is named, and left as it was" {
   })
 }
 
-test "if the record can't be saved, Q says why and fails" {
+// Lets the ball go by, and returns as soon as the screen shows that the rally is over.
+fn wait_for_miss(game: HostProcess) {
+  for _ in 0..1000 {
+    if game.terminal_output().contains("✕") { return }
+    wait(10ms)
+  }
+
+  panic("the rally goes on")
+}
+
+// Returns the feed and no more, so that the record is set just as the partner's return dies.
+fn play_and_miss(game: HostProcess) {
+  feed = coach.approach(Rally(0)) else panic("the feed is out of reach")
+  game.type_text(" ")
+  wait(20ms * feed.ticks + 10ms)
+  game.type_text(" ")
+  wait_for_miss(game)
+}
+
+test "if saving fails, the screen says so, play goes on, and Q tries again" {
   is_removed = each(false, true)
   on_a_machine(() => {
     game = start_game()
     write_file("a/b/mine", "hello")
-    _ = play(game, 1)
+    play_and_miss(game)
+    expect screen(game).contains("Record not saved")
+    wait(1s)
+    text = press(game, " ")
+    expect text.contains("●") and not text.contains("✕") and text.contains("Record not saved")
     if is_removed {
       remove_file("a/b/mine")
       expect quit(game) == 0 and saved_record().distance == 480 * cm
@@ -171,5 +195,46 @@ test "if the record can't be saved, Q says why and fails" {
       expect quit(game) == 1 and read_file_bytes("a/b/mine") == "hello".bytes
       expect screen(game).contains(`can't save the record: "a/b/mine": it isn't a whole record`)
     }
+  })
+}
+
+test "the warning goes once a later try works, even while the game is paused" {
+  on_a_machine(() => {
+    game = start_game()
+    set_disk_fault(:full)
+    play_and_miss(game)
+    _ = press(game, "p")
+    wait(5s)
+    expect screen(game).contains("Record not saved")
+    set_disk_fault(:ok)
+    wait(1100ms)
+    expect not screen(game).contains("not saved") and saved_record().distance == 480 * cm
+  })
+}
+
+test "by the time that a rally is seen to end, its record outlasts a kill or a power cut" {
+  is_power_cut = each(false, true)
+  on_a_machine(() => {
+    game = start_game()
+    set_disk_fault(:slow(20ms))
+    play_and_miss(game)
+    expect not game.terminal_output().contains("not saved")
+    if is_power_cut { power_loss() } else { game.signal(:kill) }
+    expect screen(start_game()).contains("record 4.8 m")
+  })
+}
+
+test "a disk that has stopped answering holds up neither the ball nor, for long, quitting" {
+  on_a_machine(() => {
+    write_file("a/b/other", "")
+    game = start_game()
+    set_disk_fault(:stalled("a"))
+
+    // The bot's keys would miss if the game lost a tick.
+    played = play(game, 8 * meter)
+    expect screen(game).contains("record {words.meters(played.distance)} ★")
+    wait_for_miss(game)
+    expect screen(game).contains("Record not saved")
+    expect quit(game) == 1 and screen(game).contains("can't save the record")
   })
 }

@@ -4,10 +4,12 @@
 import cli
 import io
 import screen_io { ScreenIo }
+import tasks
 import terminal
 import extra/term_ui as ui
 import ./app { App }
 import ./record_file { RecordFile }
+import ./saver { Saves }
 import ./view
 import ./words
 
@@ -18,27 +20,35 @@ data Options {
 
 Options is cli.Cli { record as "--record FILE" }
 
-// How long the program has to finish after a signal such as SIGTERM.
-const time_to_stop = 5s
+// How long the program has to finish after a signal such as SIGTERM. That may take the save that's
+// under way, and one more.
+const time_to_stop = saver.time_to_try * 2 + 5s
 
-// Takes over the terminal, runs the view until it ends, saves a new record, and then puts the
-// terminal back. The second result is why the record couldn't be saved.
+// Runs the view until it ends, and hands each new record to the saver.
+fn play(edit app: App) -> ui.Ending {
+  options = ui.Options { uses_mouse: false, redraw_on: saver.changed }
+  ending = ui.run(edit app, options, (edit draft, edit provider) => with ui.View = edit provider {
+    saver.offer(draft.record)
+    if not draft.is_record_rally_on() { saver.catch_up() }
+    view.show(edit draft, is_unsaved: Saves.status() is :overdue)
+  })
+
+  saver.offer(app.record)
+  ending
+}
+
+// Takes over the terminal, plays, and then puts the terminal back. The second result is why the
+// record couldn't be saved.
 fn run_on_screen(edit app: App, file: RecordFile) -> (ui.Ending, LogLine?) {
-  saved_distance = app.record.distance
   var problem: LogLine? = none
-  (ending, received) = terminal.full_screen(time_to_stop, screen => with ScreenIo = screen.io() {
-    ended = ui.run(
-      edit app,
-      ui.Options { uses_mouse: false },
-      (edit draft, edit provider) => with ui.View = edit provider { view.show(edit draft) },
-    )
+  (ending, received) = terminal.full_screen(time_to_stop, screen => {
+    with ScreenIo = screen.io(), Saves = saver.Backlog(app.record) {
+      ended = tasks.cancel_when(() => play(edit app), () => saver.keep_saving(file))
 
-    // Signals are still caught here, so another one can't cut this short.
-    if app.record.distance > saved_distance {
-      as_cleanup(() => file.save(app.record)) catch e { problem = "{e}" }
+      // Signals are still caught here, so another one can't cut this short.
+      saver.try_to_save(file) catch e { problem = "{e}" }
+      ended
     }
-
-    ended
   })
 
   // If a signal stopped the program, it exits by that signal once main has returned.

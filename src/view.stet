@@ -28,7 +28,7 @@ const help = """
   """
 
 // This runs again after every key or timer, so the state changes only inside a handler.
-pub fn show(edit app: App) {
+pub fn show(edit app: App, is_unsaved: Bool = false) {
   ui.with_size((columns, rows) => {
     has_room = columns >= least_columns and rows >= least_rows
     ui.intercept_keys(event => event is :key(key, :plain) and press(edit app, key, has_room))
@@ -41,6 +41,10 @@ pub fn show(edit app: App) {
       } else {
         show_rally(app)
       }
+    }
+
+    if is_unsaved {
+      dashboard.line([dashboard.strong("Record not saved", action.bad_color)])
     }
   })
 }
