@@ -9,6 +9,7 @@ import ./record { Shot }
 import ./stroke { Lift, Stroke, Timing }
 
 pub const starting_stand = 240 * cm
+pub const starting_stroke = Stroke { lift: 5, spin: 0 }
 
 // This is 3 m a second.
 pub const player_speed = 60_000
@@ -29,10 +30,10 @@ pub type Rally {
   pub readonly shot: Shot,  // the one in the air, or the last if the rally is over
   pub readonly is_feed: Bool = true,
   pub readonly returns: List<Shot> = [],
-  pub readonly player_feet: Int = starting_stand,
-  pub readonly player_goal: Int = starting_stand,
-  pub readonly partner_feet: Int = starting_stand,
-  pub readonly stroke: Stroke = Stroke { lift: 5, spin: 0 },
+  pub readonly player_feet: Int,
+  pub readonly player_goal: Int,
+  pub readonly partner_feet: Int,
+  pub readonly stroke: Stroke = starting_stroke,
   pub readonly swing_age: Size? = none,
   pub readonly timing: Timing? = none,       // of the player's last hit
   pub readonly was_stretched: Bool = false,  // at the partner's last hit
@@ -60,19 +61,23 @@ pub type Rally {
       and (@player_feet, @partner_feet) == old (@player_feet, @partner_feet)
   }
 
-pub fn Rally.new(seed: Int) -> Rally {
+// Both friends start with their feet this far from the net.
+pub fn Rally.new(seed: Int, feet: Int = starting_stand, chosen: Stroke = starting_stroke) -> Rally {
+  require feet >= athlete.nearest_stand
   claim result.is_feed and result.shot.flight.hitter is :partner and result.returns.is_empty()
+  claim result.player_feet == feet and result.partner_feet == feet
+  claim result.stroke == chosen and result.wind == 0
 
-  from = Point { x: starting_stand - athlete.reach_ahead, y: athlete.waist }
-  feed = partner.reply(from, starting_stand, 0)
-  shot = Shot {
-    flight: feed.flight,
-    stroke: feed.stroke,
-    player_feet: starting_stand,
-    partner_feet: starting_stand,
+  from = Point { x: feet - athlete.reach_ahead, y: athlete.waist }
+  feed = partner.reply(from, feet, 0)
+  Rally {
+    shot: Shot { flight: feed.flight, stroke: feed.stroke, player_feet: feet, partner_feet: feet },
+    player_feet: feet,
+    player_goal: feet,
+    partner_feet: feet,
+    stroke: chosen,
+    gusts: random.new(seed),
   }
-
-  Rally { shot, gusts: random.new(seed) }
 }
 
 pub fn Rally.is_over(self) -> Bool { @shot.flight.ending is not none }
