@@ -1,7 +1,10 @@
 // The state of the whole game: the rally being played, the record, and which screen is showing.
 import ./camera { Camera }
+import ./court { cm }
+import ./practice { Mode }
 import ./rally { Move, Rally }
 import ./record { Record }
+import ./stroke { Stroke }
 
 // A swing that comes just too late shouldn't start a new rally before the player sees what went
 // wrong, so the ball lies dead for this many ticks.
@@ -12,10 +15,13 @@ pub type Screen = help | playing | record(Size)
 
 pub type App {
   pub readonly rally: Rally,
+  pub readonly mode: Mode = :real,
+  pub readonly is_waiting: Bool = false,  // for Space, before a practice rally's feed
   pub readonly record: Record,
   pub readonly camera: Camera,
   pub readonly screen: Screen = :help,
-  pub readonly record_to_beat: Int = 0,  // as it stood when this rally began
+  pub readonly record_to_beat: Int = 0,             // as it stood when this rally began
+  practice_stroke: Stroke = rally.starting_stroke,  // as the last practice rally ended
   seed: Int,
   ticks_since_end: Int = 0,
 }
@@ -23,9 +29,16 @@ pub type App {
   claim every method { @record.distance >= old @record.distance }
   claim every method except [tick] { @record == old @record }
 
-  // No exchange anywhere in this rally is wider than the record.
+  // Nothing that's done in practice changes the record.
+  claim every method {
+    if (old @mode) is :practice(_) { @record == old @record }
+  }
+
+  // No exchange anywhere in a real rally is wider than the record.
   claim every count in 0..=@rally.returns.size {
-    not record.both_returned_from(@rally.returns[..count], @record.distance + 1)
+    if @mode is :real {
+      not record.both_returned_from(@rally.returns[..count], @record.distance + 1)
+    }
   }
 
 // The seed decides the wind.
@@ -43,17 +56,21 @@ pub fn App.tick(edit self) {
   claim @record == old @record
     or (@record.distance > old @record.distance and @record.shots == @rally.returns)
 
-  // The game stands still on the other screens.
-  claim if @screen is not :playing { identical(self, old self) }
+  // The game stands still on the other screens, and while it waits for Space.
+  claim if @screen is not :playing or @is_waiting { identical(self, old self) }
 
-  if @screen is not :playing { return }
+  if @screen is not :playing or @is_waiting { return }
   @rally.tick()
-  @record.consider(@rally.returns)
+  if @mode is :real { @record.consider(@rally.returns) }
   @camera.ease_toward(camera_for(@rally))
   if @rally.is_over() { @ticks_since_end += 1 }
 }
 
-pub fn App.make_move(edit self, move: Move) { @rally.make_move(move) }
+// Until the feed, only the lift and the spin can be changed.
+pub fn App.make_move(edit self, move: Move) {
+  if @is_waiting and move is :step_back | :step_in | :swing { return }
+  @rally.make_move(move)
+}
 
 // Whether the rally that set the record is still going, and so may widen it.
 pub fn App.is_record_rally_on(self) -> Bool {
@@ -62,18 +79,43 @@ pub fn App.is_record_rally_on(self) -> Bool {
 
 pub fn App.can_start_again(self) -> Bool { @ticks_since_end >= time_to_look }
 
-// Does what Space does: goes back to the game, starts a new rally or swings.
+// Does what Space does: goes back to the game, starts a new rally, calls for the feed or swings.
 pub fn App.act(edit self) {
   if @screen is :record(_) {
     @toggle_record()
   } else if @screen is :help {
     @screen = :playing
   } else if @can_start_again() {
-    @seed = @seed +% 1
-    (@rally, @ticks_since_end, @record_to_beat) = (Rally(@seed), 0, @record.distance)
+    @start(@mode)
+  } else if @is_waiting {
+    @is_waiting = false
   } else if not @rally.is_over() {
     @rally.swing()
   }
+}
+
+// Leaves the present rally for a new one.
+pub fn App.start(edit self, mode: Mode) {
+  // A real rally owes nothing to practice, so no record starts from far out.
+  claim @mode == mode and @rally.is_feed and @rally.returns.is_empty()
+  claim if mode is :real {
+    @rally.player_feet == 240 * cm
+      and @rally.partner_feet == 240 * cm
+      and @rally.stroke == Stroke { lift: 5, spin: 0 }
+  }
+
+  if @mode is :practice(_) { @practice_stroke = @rally.stroke }
+  @seed = @seed +% 1
+  match mode {
+    :real => @rally = Rally(@seed)
+    :practice(distance) => {
+      @rally = Rally(@seed, practice.stand(distance), @practice_stroke)
+      @camera = camera_for(@rally)
+    }
+  }
+
+  (@mode, @is_waiting, @screen) = (mode, mode is :practice(_), :playing)
+  (@ticks_since_end, @record_to_beat) = (0, @record.distance)
 }
 
 pub fn App.toggle_help(edit self) {
@@ -83,7 +125,7 @@ pub fn App.toggle_help(edit self) {
 // Leaving the record goes to the pause screen if a ball is in the air, so that it's no surprise.
 pub fn App.toggle_record(edit self) {
   @screen = match @screen {
-    :record(_) => if @rally.is_over() { :playing } else { :help }
+    :record(_) => if @rally.is_over() or @is_waiting { :playing } else { :help }
     :help | :playing => :record(max(@record.shots.size - 1, 0))
   }
 }

@@ -1,6 +1,5 @@
 import ./bot { Bot }
-import ./court { Side, cm, meter }
-import ./stroke { Stroke }
+import ./court { Side, meter }
 
 fn started(seed: Int = 1) -> App {
   var app = App(seed)
@@ -102,4 +101,68 @@ test "over several rallies, the record is the widest exchange that an onlooker s
     expect app.record.distance == best and app.rally.returns.size == gaps.size
     app.start_again()
   }
+}
+
+test "a practice rally waits for Space, which isn't a swing, and only the stroke can be set" {
+  var app = started()
+  app.start(:practice(20))
+  shot = app.rally.shot
+  for move in Move.all {
+    app.make_move(move)
+    for _ in 0..50 { app.tick() }
+  }
+
+  app.make_move(:more_lift)
+  expect app.is_waiting and app.rally.shot == shot and app.rally.stroke.lift == 6
+  app.act()
+  expect not app.is_waiting and app.rally.swing_age is none
+  for _ in 0..20 { app.tick() }
+  expect app.rally.shot.flight.age == 20 and app.rally.gap() == 20 * meter
+}
+
+test "both friends are in view as a practice rally is set up" {
+  var app = started()
+  app.start(:practice(80))
+  expect app.camera.left < -41 * meter and app.camera.right > 41 * meter
+}
+
+test "after a miss in practice, Space sets up the same distance with the same stroke" {
+  var app = started(), player = Bot(meter)
+  app.start(:practice(10))
+  app.act()
+  while app.rally.returns.size < 4 { app.play_tick(edit player) }
+  app.let_it_drop()
+  app.make_move(:less_spin)
+  stroke = app.rally.stroke
+  expect app.rally.gap() > 10 * meter and stroke != rally.starting_stroke
+  app.start_again()
+  expect app.is_waiting and app.rally.gap() == 10 * meter and app.rally.stroke == stroke
+  expect app.rally.wind == 0 and app.rally.returns.is_empty()
+}
+
+test "a real rally's stroke doesn't carry over into practice" {
+  var app = started()
+  app.make_move(:more_spin)
+  app.start(:practice(10))
+  expect app.rally.stroke == Stroke { lift: 5, spin: 0 }
+}
+
+test "exchanges in practice set no record, then or in the real rally that follows" {
+  saved = if each(false, true) { bot.record_of(1) } else { Record.new() }
+  var app = App(1, saved), player = Bot(meter)
+  app.start(:practice(10))
+  app.act()
+  while app.rally.returns.size < 4 { app.play_tick(edit player) }
+  if each(false, true) { app.let_it_drop() }
+  app.start(:real)
+  app.let_it_drop()
+  expect app.record == saved and app.record_to_beat == saved.distance
+}
+
+test "leaving the record doesn't pause a practice rally that's still waiting" {
+  var app = started()
+  app.start(:practice(10))
+  app.toggle_record()
+  app.toggle_record()
+  expect app.screen == :playing and app.is_waiting
 }
