@@ -79,7 +79,7 @@ pub fn draw_mark(edit picture: Picture, lens: Lens, at: Point, mark: Str, color:
 
 fn pose_of(game: Rally, side: Side) -> Pose {
   flight = game.shot.flight
-  if game.is_over() { return :ready }
+  if game.is_over() or (game.is_feed and flight.age == 0) { return :ready }
   if flight.hitter == side and flight.age < 12 { return :follow_through }
   if side is :player and game.swing_age is some(age) {
     return if age < rally.sweet_tick { :backswing } else { :follow_through }

@@ -10,8 +10,9 @@ import ./stroke { Stroke }
 // wrong, so the ball lies dead for this many ticks.
 const time_to_look = 40
 
-// The record screen holds the position of the shot that it's showing.
-pub type Screen = help | playing | record(Size)
+// The record screen holds the position of the shot that it's showing, and the practice list that of
+// the rally that's chosen.
+pub type Screen = help | playing | record(Size) | list(Size)
 
 pub type App {
   pub readonly rally: Rally,
@@ -83,6 +84,8 @@ pub fn App.can_start_again(self) -> Bool { @ticks_since_end >= time_to_look }
 pub fn App.act(edit self) {
   if @screen is :record(_) {
     @toggle_record()
+  } else if @screen is :list(chosen) {
+    @start(@modes()[chosen])
   } else if @screen is :help {
     @screen = :playing
   } else if @can_start_again() {
@@ -122,11 +125,16 @@ pub fn App.toggle_help(edit self) {
   @screen = if @screen is :help { :playing } else { :help }
 }
 
-// Leaving the record goes to the pause screen if a ball is in the air, so that it's no surprise.
+// Leaving the record or the list goes to the pause screen if a ball is in the air, so that it's no
+// surprise.
+fn App.screen_to_go_back_to(self) -> Screen {
+  if @rally.is_over() or @is_waiting { :playing } else { :help }
+}
+
 pub fn App.toggle_record(edit self) {
   @screen = match @screen {
-    :record(_) => if @rally.is_over() or @is_waiting { :playing } else { :help }
-    :help | :playing => :record(max(@record.shots.size - 1, 0))
+    :record(_) => @screen_to_go_back_to()
+    :help | :playing | :list(_) => :record(max(@record.shots.size - 1, 0))
   }
 }
 
@@ -135,4 +143,19 @@ pub fn App.browse_record(edit self, by: Int) {
   if @screen is :record(shown) and not @record.shots.is_empty() {
     @screen = :record((shown + by).clamp(0, @record.shots.size - 1))
   }
+}
+
+pub fn App.modes(self) -> List<Mode> { practice.modes(@record.distance) }
+
+pub fn App.toggle_list(edit self) {
+  @screen = match @screen {
+    :list(_) => @screen_to_go_back_to()
+    :help | :playing | :record(_) =>
+      :list(@modes().find(@mode) else panic("the record never shrinks, so nor does the list"))
+  }
+}
+
+// Chooses the rally above or below in the list, if there is one.
+pub fn App.browse_list(edit self, by: Int) {
+  if @screen is :list(chosen) and 0 <= chosen + by < @modes().size { @screen = :list(chosen + by) }
 }

@@ -26,12 +26,10 @@ pub fn show_score(app: App) {
     strong(words.meters(game.gap())),
     muted(" apart   "),
     strong("{game.returns.size}"),
-    muted(if game.returns.size == 1 { " return   record " } else { " returns   record " }),
+    muted(if game.returns.size == 1 { " return   " } else { " returns   " }),
   ]
 
-  record = words.meters(app.record.distance)
-  is_new = app.record.distance > app.record_to_beat
-  runs.push(if is_new { strong("{record} ★", action.ball_color) } else { strong(record) })
+  runs.append(record_so_far(app))
   if court.is_outdoors(game.partner_feet) or court.is_outdoors(-game.player_feet) {
     arrows = (if game.wind > 0 { "→" } else { "←" }).repeat(game.wind.abs())
     runs.push(muted("   wind "))
@@ -41,19 +39,36 @@ pub fn show_score(app: App) {
   line(runs)
 }
 
-pub fn show_controls(app: App, preview: Preview?) {
-  line(swing_meter(app.rally, preview))
+fn record_so_far(app: App) -> List<Run> {
+  if app.mode is :practice(_) { return [strong("practice", action.good_color)] }
+  record = words.meters(app.record.distance)
+  is_new = app.record.distance > app.record_to_beat
+  [muted("record "), if is_new { strong("{record} ★", action.ball_color) } else { strong(record) }]
+}
+
+pub fn show_controls(app: App, preview: Preview?, columns: Int) {
+  if app.is_waiting {
+    line([strong("Waiting for you. Press Space for the feed.", :yellow)])
+  } else {
+    line(swing_meter(app.rally, preview))
+  }
+
   line(stroke_gauges(app.rally.stroke))
   line([commentary(app.rally, preview)])
-  line([
-    muted(
-      if app.rally.is_over() {
-        "Space new rally   R record   P help   Q quit"
-      } else {
-        "←→ move  Space swing  ↑↓ lift  A D spin  P pause  R record"
-      }
-    ),
-  ])
+  line([muted(key_hints(app, columns))])
+}
+
+fn key_hints(app: App, columns: Int) -> Text {
+  if app.rally.is_over() {
+    return "Space new rally   R record   T practice   P help   Q quit"
+  }
+
+  if app.is_waiting {
+    return "Space feed  ↑↓ lift  A D spin  P help  R record  T practice"
+  }
+
+  hints = "←→ move  Space swing  ↑↓ lift  A D spin  P pause  R record  T practice"
+  if hints.char_count() <= columns { hints } else { hints.replace("  ", " ") }
 }
 
 // A marker slides along the meter as the ball comes. A swing meets the ball anywhere in the bar,

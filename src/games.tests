@@ -238,3 +238,30 @@ test "a disk that has stopped answering holds up neither the ball nor, for long,
     expect quit(game) == 1 and screen(game).contains("can't save the record")
   })
 }
+
+test "wider exchanges in practice leave the file's bytes as they were" {
+  before = record_bytes.encode(bot.record_of(1))
+  on_a_machine(() => {
+    write_file("a/b/mine", before)
+    game = start_game()
+    expect press(game, "t\x1b[B ").contains("10.0 m apart")
+    _ = play(game, 11 * meter, Rally(1, 5 * meter))
+    expect screen(game).contains("returns   practice") and not screen(game).contains(" 0 returns")
+    expect press(game, "t\x1b[A ").contains("4.8 m apart   0 returns   record 4.8 m")
+    expect quit(game) == 0 and screen(game).trim() == "Your widest exchange was 4.8 m."
+    expect read_file_bytes("a/b/mine") == before
+  })
+}
+
+test "a rally that's abandoned for practice keeps its record through a kill" {
+  on_a_machine(() => {
+    game = start_game()
+    set_disk_fault(:slow(20ms))
+    played = play(game, 8 * meter)
+    game.type_text("t\x1b[B ")
+    while not game.terminal_output().contains("Press Space") { wait(1ms) }
+    game.signal(:kill)
+    expect arcs(saved_record()) == arcs(played)
+    expect screen(start_game()).contains("record {words.meters(played.distance)}")
+  })
+}

@@ -50,7 +50,7 @@ pub fn show(record: Record, shown: Size) {
       ", {words.meters(shot.gap())} apart, lift {shot.stroke.lift}, {words.spin(shot.stroke.spin)}"
     ),
   ])
-  line([muted("←→ step   ↑↓ jump ten   R back   Q quit")])
+  line([muted("←→ step   ↑↓ jump ten   R back   T practice   Q quit")])
 }
 
 fn show_no_record() {
@@ -58,7 +58,7 @@ fn show_no_record() {
   line([strong("No record yet")])
   line([muted("A distance counts once you have both returned from it.")])
   ui.spacer()
-  line([muted("R back   Q quit")])
+  line([muted("R back   T practice   Q quit")])
 }
 
 // One view holds the whole rally, so that it stays still while the shots are stepped through.

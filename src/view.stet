@@ -8,6 +8,7 @@ import ./camera { Lens }
 import ./coach
 import ./dashboard
 import ./picture { Picture }
+import ./practice_screen
 import ./record_screen
 import ./scenery
 
@@ -21,6 +22,7 @@ const help = """
   Space  Swing as the ● crosses the meter's solid bar.
   ↑ ↓    Lift: clear the net, and mind the rafters.
   A D    Spin: topspin carries the ball further.
+  T      Practice from far out, or go for the record.
 
   Your partner can manage a meter or two at a time, and follows a short ball back in.
 
@@ -38,8 +40,10 @@ pub fn show(edit app: App, is_unsaved: Bool = false) {
       if app.screen is :playing and ui.every("tick", 1s / ball.ticks_per_second) { app.tick() }
       if app.screen is :record(shown) {
         record_screen.show(app.record, shown)
+      } else if app.screen is :list(chosen) {
+        practice_screen.show(app.modes(), chosen)
       } else {
-        show_rally(app)
+        show_rally(app, columns)
       }
     }
 
@@ -61,6 +65,10 @@ fn press(edit app: App, key: tui.Key, has_room: Bool) -> Bool {
     :right if app.screen is :record(_) => app.browse_record(1)
     :down if app.screen is :record(_) => app.browse_record(-10)
     :up if app.screen is :record(_) => app.browse_record(10)
+    :char('t') => app.toggle_list()
+    :escape if app.screen is :list(_) => app.toggle_list()
+    :up if app.screen is :list(_) => app.browse_list(-1)
+    :down if app.screen is :list(_) => app.browse_list(1)
     :char('p') | :char('?') | :escape => app.toggle_help()
     else => return has_room and app.screen is :playing and press_in_rally(edit app, lowered)
   }
@@ -82,7 +90,7 @@ fn press_in_rally(edit app: App, key: tui.Key) -> Bool {
   true
 }
 
-fn show_rally(app: App) {
+fn show_rally(app: App, columns: Int) {
   preview = coach.preview(app.rally, app.rally.stroke)
   dashboard.show_score(app)
   ui.canvas((edit frame) => {
@@ -93,7 +101,7 @@ fn show_rally(app: App) {
     picture.paint(edit frame)
   })
 
-  dashboard.show_controls(app, preview)
+  dashboard.show_controls(app, preview, columns)
   if app.screen is :help {
     ui.overlay(:center, width: :fixed(60), () => {
       ui.panel("The Longest Rally", padding: (1, 0), () => ui.text(help))

@@ -3,15 +3,15 @@ import ./bot { Bot }
 import ./court { Side, cm, meter }
 import ./frames { Mark }
 import ./rally { Rally }
-import ./record { Shot }
+import ./record { Record, Shot }
 import ./stroke { Stroke }
 import ./words
 
 // The game on a screen, with no terminal.
 type Game { app: App, session: ui.Session }
 
-fn Game.new(size: (Int, Int) = (80, 24)) -> Game {
-  var game = Game { app: App(1), session: ui.Session.new(size) }
+fn Game.new(size: (Int, Int) = (80, 24), saved: Record = Record.new()) -> Game {
+  var game = Game { app: App(1, saved), session: ui.Session.new(size) }
   _ = game.screen()
   game
 }
@@ -409,7 +409,161 @@ test "↑ and ↓ jump ten returns through the record, and stop at its ends" {
   expect game.press(up).contains("Return 11 of 85")
 }
 
-type Input = left | right | up | down | a | d | space | p | r | escape | wait(u8) | resize(u8, u8)
+// A record of just this width, from real shots with the player moved.
+fn record_of_width(distance: Int) -> Record {
+  shots =
+    bot.record_of(1).shots.map(shot => Shot { ..shot, player_feet: distance - shot.partner_feet })
+  Record.of_rally(shots) else panic("that's an exchange")
+}
+
+// The lines between the list's title and its key hints.
+fn choices(screen: Str) -> List<Text> {
+  lines = screen.lines().map(line => copy line.trim()).filter(line => not line.is_empty())
+  copy lines[1..lines.size - 1]
+}
+
+fn Game.escape(edit self) -> Text {
+  @session.send_event(:key(:escape, :plain))
+  @screen()
+}
+
+test "with no record or a narrow one, T lists a real rally and 10 m" {
+  var game = Game(saved: if each(false, true) { record_of_width(990 * cm) } else { Record.new() })
+  expect choices(game.press(each("t", "T", " t", "rt"))) == ["▸ Real rally", "10 m"]
+  expect choices(game.press(down.repeat(3))) == ["Real rally", "▸ 10 m"]
+  expect choices(game.press(up.repeat(4))) == ["▸ Real rally", "10 m"]
+}
+
+test "at 64 by 18, 80 m can be seen and chosen, and the list then opens on it" {
+  var game = Game((64, 18), record_of_width(each(75, 133) * meter))
+  expect choices(game.press("t")).size == 16
+  expect choices(game.press(down.repeat(20))).last() == "▸ 80 m"
+  expect game.press(each(" ", "\r")).contains("80.0 m apart   0 returns   practice   wind calm")
+  expect choices(game.press("t")).last() == "▸ 80 m"
+}
+
+test "the list stops the game, and leaving it changes nothing" {
+  var game = Game()
+  _ = game.press(" ")
+  game.skip_until(Bot(meter), app => app.record.distance > 8 * meter)
+  is_over = each(false, true)
+  while is_over and not game.app.can_start_again() { game.app.tick() }
+  before = in_play(game.app.rally)
+  _ = game.press("t{down}{left}dw")
+  game.wait(10)
+  text = if each(false, true) { game.press("t") } else { game.escape() }
+  expect text.contains("Space to play") == not is_over
+  if not is_over { _ = game.press(" ") }
+  expect game.app.screen is :playing and game.app.mode is :real
+  expect in_play(game.app.rally) == before and game.screen().contains("★")
+}
+
+test "practice waits, says so, and leaves the record and the list as they were" {
+  var game = Game(saved: bot.record_of(1))
+  waiting = game.press("t{down} ")
+  expect waiting.lines()[0].trim() == "10.0 m apart   0 returns   practice"
+  expect waiting.contains("Press Space for the feed")
+  game.wait(250)
+  expect game.screen() == waiting
+
+  expect not game.press(" ").contains("Press Space")
+  game.skip_until(Bot(meter), app => app.rally.returns.size == 4)
+  expect game.app.rally.returns.all(shot => shot.gap() > 8 * meter)
+  expect game.screen().contains("4 returns   practice") and not game.screen().contains("★")
+  expect game.press("r").contains("Widest exchange: 4.8 m")
+  expect choices(game.press("t")) == ["Real rally", "▸ 10 m"]
+  expect game.press("{up} ").lines()[0].trim() == "4.8 m apart   0 returns   record 4.8 m"
+  game.wait(10)
+  expect game.app.rally.shot.flight.age == 10
+}
+
+test "lift and spin carry over from one practice to the next, but not into a real rally" {
+  var game = Game(saved: record_of_width(3920 * cm))
+  first = game.press("t{down}{down}{down} ")
+  expect first.contains("· 5 ") and first.contains("no spin")
+  _ = game.press("{down}dd{left}")
+  game.wait(20)
+  changed = game.screen()
+  expect changed.contains("20.0 m apart")
+    and changed.contains("· 4 ")
+    and changed.contains("topspin 2")
+
+  _ = game.press(" ")
+  while not game.app.rally.is_over() { game.wait(1) }
+  game.wait(38)
+  expect game.press(" ").contains("✕")
+  game.wait(1)
+  expect game.press(" ") == changed
+
+  real = game.press("t{up}{up}{up} ")
+  expect real.contains("4.8 m apart") and real.contains("· 5 ") and real.contains("no spin")
+  later = game.press("t{down} ")
+  expect later.contains("10.0 m apart") and later.contains("· 4 ") and later.contains("topspin 2")
+}
+
+test "while practice waits, the dotted arc and its description follow the stroke" {
+  var game = Game(saved: record_of_width(3920 * cm))
+  _ = game.press("t{down}{down}{down} ")
+  var outlooks = Set<Text>()
+  for keys in ["", down, "dd", up.repeat(5)] {
+    text = game.press(keys)
+    shot = coach.preview(game.app.rally, game.app.rally.stroke) else panic("there's no preview")
+    outlook = words.outlook(shot, 10 * meter)
+    expect text.contains(outlook) and outlooks.add(outlook)
+    (marks, lens) = (frames.marks(game.frame(), top: 1), game.lens())
+    for tick, point in shot.flight.arc() {
+      cell = (lens.column(point.x), lens.row(point.y))
+      if tick % 4 == 0 and cell.0 < lens.columns {
+        expect marks.any(mark => (mark.column, mark.row) == cell)
+      }
+    }
+  }
+}
+
+test "every screen mentions T and fits 64 by 18, even with the record unsaved" {
+  var game = Game((64, 18), record_of_width(133 * meter))
+  (keys, hint) = each(
+    ("", "T      Practice"),
+    (" ", "←→ move Space swing ↑↓ lift A D spin P pause R record T practice"),
+    ("r", "T practice   Q quit"),
+    ("t" + down.repeat(15), "T back"),
+    ("t" + down.repeat(15) + " ", "R record  T practice"),
+  )
+
+  is_unsaved = each(false, true)
+  _ = game.press(keys)
+  text = game.session
+    .render((edit provider) => with ui.View = edit provider { show(edit game.app, is_unsaved) })
+    .text()
+  expect text.contains(hint) and not text.contains("…")
+  expect text.contains("Record not saved") == is_unsaved
+  if game.app.screen is :list(_) { expect text.contains("▸ 80 m") }
+  if game.app.screen is :help {
+    expect text.contains("Q to quit") and text.contains("record 133.0 m")
+  }
+}
+
+test "the key hints after a miss mention T" {
+  var game = Game((64, 18))
+  _ = game.press(" ")
+  while not game.app.rally.is_over() { game.app.tick() }
+  expect game.screen().contains("Space new rally   R record   T practice   P help   Q quit")
+}
+
+type Input =
+  | left
+  | right
+  | up
+  | down
+  | a
+  | d
+  | space
+  | p
+  | r
+  | t
+  | escape
+  | wait(u8)
+  | resize(u8, u8)
 
 test "no keys or sizes break the screen" (inputs: List<Input>, has_played: Bool) {
   var game = Game()
@@ -429,6 +583,7 @@ test "no keys or sizes break the screen" (inputs: List<Input>, has_played: Bool)
       :space => game.session.send_keys(" ")
       :p => game.session.send_keys("p")
       :r => game.session.send_keys("r")
+      :t => game.session.send_keys("t")
       :escape => game.session.send_event(:key(:escape, :plain))
       :wait(ticks) => for _ in 0..Int(ticks) { game.app.tick() }
       :resize(columns, rows) => game.session.resize((Int(columns), Int(rows) / 4))
