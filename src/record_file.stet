@@ -36,7 +36,10 @@ pub fn RecordFile.load(self) -> Record {
   claim never uses files except [files.read]
 
   // A pipe or a device might never come to an end.
-  if io.stat(@path)?.kind is some(kind) and kind is not :file { fail io.error(@path, :not_file) }
+  if io.stat(@path)?.kind is some(kind) and kind is not :file | :folder {
+    fail io.error(@path, :not_file)
+  }
+
   contents = io.read(@path) catch io.Error { reason: :missing, .. } { return Record.new() }
   decode(contents) else fail Refused { path: @path.display(), reason: :not_a_record }
 }
