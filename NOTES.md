@@ -91,4 +91,4 @@
 ### Looks
 - A head is joined to its body at every size, the doorways are shown open, and a label on the ruler
   is shown whole or not at all.
-- The record's older arcs fade. ↑ ↓ jump ten returns forward and back, stopping at the ends.
+- The record's older arcs fade in color, and none is left out. ↑ ↓ jump ten returns forward and back, stopping at the ends.

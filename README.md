@@ -15,11 +15,25 @@ It needs a Unicode terminal of at least 64 by 18, and looks best in full color.
 | ↑ ↓ or W S | Lift: how high the ball flies. |
 | A D | Spin. Topspin carries the ball further after its bounce, and backspin checks it. |
 | R | The record and the arcs that led to it. ← → step through its shots, and ↑ ↓ jump ten. |
+| T | Practice. ↑ ↓ choose a distance or a real rally, and Space starts it. |
 | P, Q | Pause and help, quit. |
 
 The dotted arc is the shot you've chosen, and the △ is where it would send your partner. They can
 manage a meter or two. Ask for more and they block it back short, or miss it. They send you as far
 back as they are, and you need that room, since a shot carries further from further back.
+
+Practice starts you both far out, at any distance up to the first 5 m step beyond your record, and
+80 m at most. It never changes your record.
+
+## Your record
+It's saved as you play, with all its shots and arcs, in the first of these whose variable is set:
+
+    $XDG_DATA_HOME/longest-rally/record
+    $LOCALAPPDATA/longest-rally/record
+    $HOME/.local/share/longest-rally/record
+
+`tmp/main --record FILE` keeps it in FILE instead. Games can share a file, and the wider record stays.
+A file that isn't a whole record is never overwritten, so to start afresh, move it or remove it.
 
 ## What's proved
 The numbers are those of the rules in NOTES.md. Each proof covers the calls that return, and
@@ -31,9 +45,9 @@ in a second is only tested.
    A bounce is on the table's surface, and nothing else turns a ball in flight upward.
 2. The record is a distance that both of you returned from, in two good shots in a row, measured
    from where you stood as each was hit.
-3. The record never shrinks, and no exchange anywhere in the current rally is wider, so it's the
-   widest since you started. Its shots are the rally's own, each with the stroke that made it, and
-   a replayed arc is the path that the ball took. The proof stops at the list of points, so drawing
+3. The record never shrinks while the game runs, and no exchange anywhere in the current real rally
+   is wider. A new record's shots are the rally's own, each with the stroke that made it, and a
+   replayed arc is the path that the ball took. The proof stops at the list of points, so drawing
    them is only tested.
 4. Your partner never moves faster than 0.75 m a second, and only to chase your shot. Two shots that
    look the same move them the same way, whatever the wind. Nobody hits a ball outside the reach
@@ -44,11 +58,20 @@ in a second is only tested.
    the table's edge, as NOTES.md places them, or else the ball stops and the flight ends.
 6. Only your partner's aim is proved: the place that they try to send you is at most 3 m from where
    you are. Where the ball then goes is only tested.
+7. Nothing that's done in practice changes the game's record, and the only way from practice to a
+   real rally is to start one at 4.8 m. That only the game's record is saved is only tested.
+8. Only the choice of what to write is proved: a save keeps a record that's at least as wide, and
+   refuses to replace what can't be read as a record. That the new bytes read back as exactly your
+   record is checked on every save. Telling a record from a damaged file, and the writing itself,
+   are only tested.
 
 ## What's only tested
 - Rule 6: that your partner's return lands, from out to 110 m, and that out to 40 m you can get to
   it if your distance from the net is within 10 m of theirs. The tests try the tightest spots at that
   edge, and random ones inside it.
+- Rule 8, on a simulated disk that fills, fails, stalls and loses power, with games that are killed
+  or share a file. So is when the record is saved, and that play doesn't wait for the disk.
+- Rule 9, at each of the 15 distances.
 - The physics: how lift, spin, timing and wind shape a shot, and that a ball flies on when nothing
   is in its way.
 - All of the screen and the keys. The record's arcs, the meter, the dotted arc and the marks on the
@@ -57,5 +80,10 @@ in a second is only tested.
 
 ## The code
 In src/, `court`, `ball`, `flight` and `stroke` are the physics, and `athlete`, `partner`, `rally`
-and `record` are the rules. `coach` works out the hints, and `app` holds the whole game. `view` has
-the keys, and the other modules draw. src/proofs has the geometry behind rule 5.
+and `record` are the rules. `coach` works out the hints, `practice` lists the distances, and `app`
+holds the whole game. `record_bytes` is the saved format, `record_file` reads and writes it, and
+`saver` decides when. `view` has the keys, and the other modules draw. src/proofs has the geometry
+behind rule 5.
+
+A saved record holds how each shot was hit, and its arcs are flown again as it's read. So a change to
+the physics would make old records unreadable, and a test in src/record_bytes.tests notices that.

@@ -35,6 +35,15 @@ pub type App {
     if (old @mode) is :practice(_) { @record == old @record }
   }
 
+  // Nor does practice ever turn into a real rally, except by starting one from beside the table.
+  claim every method {
+    if (old @mode) is :practice(_) and @mode is :real {
+      @rally.is_feed
+        and @rally.returns.is_empty()
+        and @rally.player_feet + @rally.partner_feet == 480 * cm
+    }
+  }
+
   // No exchange anywhere in a real rally is wider than the record.
   claim every count in 0..=@rally.returns.size {
     if @mode is :real {
