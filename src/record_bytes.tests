@@ -1,7 +1,7 @@
-import codec
 import ./bot { Bot }
 import ./court { Point, cm, meter }
 import ./rally { Move, Rally }
+import ./samples { first_saved }
 
 // The stray moves have the player meet the ball in odd places, and miss it in the end.
 test "every record that's played comes back with exactly its shots" (
@@ -26,13 +26,6 @@ test "a record from far out in the wind comes back with exactly its arcs" {
   expect loaded == record and record.shots.any(shot => shot.flight.wind != 0)
   expect loaded.shots.map(shot => shot.flight.arc()) == record.shots.map(shot => shot.flight.arc())
 }
-
-// The feed returned without moving, as the first release saved it.
-const first_saved_hex = "81dd5fa207bf56db7d097e13b43cbcdec913e51a009f2418531a009f2482bbac0dd102"
-  + "00c099ef84ad420dd14cf5fffc828badf8b23aa8771e1af00a1500196b6419abfb001a009f2418671a05183482"
-  + "bbac0dd10320c0686d84ad420dd14cf5fffc828badf8b21a99ca2c1a4b3b11201967bd39cfe601d7e779b9"
-
-fn first_saved() -> List<u8> { codec.from_hex(first_saved_hex) else panic("that's hex") }
 
 // If this fails, a change to the physics or the format has cost every player their record.
 test "a record that the first release saved still opens, with the same arcs" {

@@ -2,7 +2,8 @@ import sim
 import system { FakeDisk }
 import tasks
 import ./bot
-import ./court { meter }
+import ./court { cm, meter }
+import ./samples
 
 with Fs, Disk, FileInfo, FileControl = FakeDisk.new()
 
@@ -16,7 +17,7 @@ test "a missing file is no record, and the first record makes it and its folders
 }
 
 test "the wider record stays, whichever is saved first or if they're saved at once" {
-  (narrow, wide) = (bot.record_of(8 * meter), bot.record_of(12 * meter))
+  (narrow, wide) = (samples.widened_by(0), samples.widened_by(cm))
   var records: List<Record> = [narrow, wide]
   if each(false, true) { records.reverse() }
   max_tasks = each(1, 2)
@@ -54,6 +55,11 @@ test "a file that can't be read isn't taken for a missing one" {
   expect Fs.files["a/b/mine"] == "secret".bytes
 }
 
+test "a folder isn't taken for a record" {
+  io.make_folders("a/b/mine")
+  expect file().load() fails io.Error { reason: :is_folder, .. }
+}
+
 test "a record that the next start would refuse isn't saved" {
   (sound, longer) = (bot.record_of(1), bot.record_of(8 * meter))
   var unsound = Record.new()
@@ -64,7 +70,7 @@ test "a record that the next start would refuse isn't saved" {
 }
 
 test "a crash, a failing disk or a power cut leaves the old record or the new one, whole" {
-  (before, after) = (bot.record_of(1), bot.record_of(5 * meter))
+  (before, after) = (samples.widened_by(0), samples.widened_by(cm))
   file().save(before)
   is_saved = simulate(() => sim.with_crashes(() => {
     file().save(after) catch _ { return false }
@@ -76,7 +82,7 @@ test "a crash, a failing disk or a power cut leaves the old record or the new on
 }
 
 test "a power cut at any point of a save leaves the old record or the new one, whole" {
-  (before, after) = (bot.record_of(1), bot.record_of(5 * meter))
+  (before, after) = (samples.widened_by(0), samples.widened_by(cm))
   file().save(before)
   Disk.power_loss_after = each(0..12)
   file().save(after) catch _ {}
