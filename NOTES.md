@@ -1,9 +1,7 @@
 # Notes
 
 ## Open questions
-- **What if the disk is too slow to save a record by the end of its rally?** Waiting for it would
-  make play stutter. So the game waits a quarter of a second at most, while the ball is dead, and
-  then plays on and says "Record not saved" until it is. Being killed in that time loses it.
+None.
 
 ## What must always hold
 1. A return counts only after exactly one bounce, on the far half, and nobody plays a ball before
@@ -24,6 +22,9 @@
    overwritten.
 9. At every practice distance the feed lands, I can get to it, and some stroke of mine keeps the
    rally going.
+10. In any wind, indoors or out, the dotted arc shows where my shot will really go.
+11. The draft never pushes the ball harder than a fifth of the wind outdoors, and in calm air there's
+    none.
 
 ## Other rules
 ### Play
@@ -48,9 +49,13 @@
   stretched, but never more than 3 m from where the player is, or nearer than 2.3 m to the net. If
   no stroke carries just that far, the player may have further to run: up to about 7 m, within
   rule 6's limits of 40 m and 10 m.
-- The wind blows only outdoors, at up to 5 m a second. It changes only as the partner hits, by 2 at
-  most. The meter and the dotted arc allow for it. The partner allows for it when aiming, but not
-  when running.
+- The wind blows at up to 5 m a second. Every rally starts calm, and the wind changes only as the
+  partner hits, by 2 at most.
+- In the hall, from doorway to doorway and at every height, a draft pushes the ball the same way as
+  the wind and a fifth as hard, before and after the bounce, whoever hit it, in practice too.
+- The meter, the dotted arc, its description, the ▲ and the △ allow for the wind and the draft. The
+  partner allows for them when aiming, but not when running.
+- The top line always shows the outdoor wind: "calm", or an arrow for each meter a second.
 - The player has a doorway too, which leads to a lawn. Neither the lawn nor the lot has an end.
 - Both friends can reach from 50 cm ahead of their feet to 30 cm behind, and from 35 to 140 cm up.
   A ball that has dropped below the table, less than 30 cm from its end, is out of reach.
@@ -68,6 +73,10 @@
 - A new record is saved by the time its rally ends or is abandoned, and on Q, Ctrl-C, SIGTERM or a
   closed terminal. Being killed outright may lose the rally in progress, but nothing earlier. Saving
   never makes play stutter.
+- On a very slow disk, the game waits a quarter of a second at most, while the ball is dead. Then it
+  plays on, and says "Record not saved" until it is. Being killed in that time loses the record.
+- A record that was set before the hall had a draft still stands, and shows its arcs as they were
+  played, without one.
 - When two games share a file, the wider record stays in it, and a tie keeps the one saved first. A
   game doesn't show the other's record until it's started again.
 - If the file can't be used at the start, the game names it on standard error and exits with 1. It
