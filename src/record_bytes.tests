@@ -1,7 +1,7 @@
 import ./bot { Bot }
 import ./court { Point, cm, meter }
 import ./rally { Move, Rally }
-import ./samples { first_saved }
+import ./samples { before_the_draft, first_saved }
 
 // The stray moves have the player meet the ball in odd places, and miss it in the end.
 test "every record that's played comes back with exactly its shots" (
@@ -33,6 +33,17 @@ test "a record that the first release saved still opens, with the same arcs" {
   expect record.distance == 480 * cm
   expect record.shots.map(shot => shot.flight.ball.at)
     == [Point { x: 2_935_449, y: 1_129_291 }, Point { x: -2_563_577, y: 1_338_370 }]
+}
+
+// The numbers are from the release that saved it.
+test "a windy record from before the draft still opens, with the arcs that were played" {
+  record = decode(before_the_draft()) else panic("it wasn't read")
+  points = record.shots.flat_map(shot => shot.flight.arc())
+  expect record.distance == 22_232_857 and points.size == 2158
+  expect points.sum(point => point.x.abs()) == 8_210_075_037
+  expect points.sum(point => point.y) == 4_109_993_720
+  expect points.last() == Point { x: -11_660_112, y: 1_088_797 }
+  expect decode(encode(record)) == record
 }
 
 test "a file that's cut short, added to or changed in any bit is refused" {
