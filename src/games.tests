@@ -15,7 +15,22 @@ import ./words
 
 with scenarios
 
-fn on_a_machine(scene: fn()) { scenarios.run(main.main, autostart: false, scene) }
+// Gives the game the wind of Rally(1), so that a bot can play the same rally beside it.
+type KnownWind {}
+
+KnownWind is Random {
+  fn below(self, n: Int) -> Int {
+    if n == 1 << 32 { 1 } else { Random.below(n) }
+  }
+
+  fn bytes(self, n: Int) -> List<u8> { Random.bytes(n) }
+}
+
+fn main_in_known_wind() -> u8 {
+  with Random = KnownWind {} { main.main() }
+}
+
+fn on_a_machine(scene: fn()) { scenarios.run(main_in_known_wind, autostart: false, scene) }
 
 fn screen(game: HostProcess) -> Text {
   var pane = tui.Pane.new(80, 24, 0)
@@ -51,8 +66,7 @@ table key_for(move: Move) -> Str {
 }
 
 // Presses Space, and types what a bot would do in the same rally, until it has an exchange this
-// wide. Returns that record, with the ball still in the air. The game has its own wind, so this
-// only works indoors.
+// wide. Returns that record, with the ball still in the air.
 fn play(game: HostProcess, distance: Int, start: Rally = Rally(1)) -> Record {
   var mirror = copy start, player = Bot(meter), record = Record.new()
   game.type_text(" ")
@@ -70,9 +84,6 @@ fn play(game: HostProcess, distance: Int, start: Rally = Rally(1)) -> Record {
 
   record
 }
-
-// The wind that a shot stores differs from game to game, and indoors it moves nothing.
-fn arcs(record: Record) -> List<List<court.Point>> { record.shots.map(shot => shot.flight.arc()) }
 
 fn saved_record(path: Str = "a/b/mine") -> Record {
   record_bytes.decode(read_file_bytes(path) else panic("it's missing")) else panic("it isn't whole")
@@ -105,7 +116,7 @@ test "a record in the rally that's still going is there next time, however the g
 
     expect game.wait_for_exit(1s) is some(code) and (code == 0) == (goodbye is :q)
     expect screen(game).trim() == "Your widest exchange was 4.8 m."
-    expect arcs(saved_record()) == arcs(played)
+    expect saved_record() == played
 
     next = start_game()
     expect screen(next).contains("record 4.8 m") and not screen(next).contains("★")
@@ -120,7 +131,7 @@ test "without --record, it's kept in the usual place for saved data" {
     ("XDG_DATA_HOME=", "/home/ann/.local/share/longest-rally/record"),
   )
 
-  scenarios.run(main.main, autostart: false, settings: ["HOME=/home/ann", setting], () => {
+  scenarios.run(main_in_known_wind, autostart: false, settings: ["HOME=/home/ann", setting], () => {
     game = start_game("")
     _ = play(game, 1)
     expect quit(game) == 0 and saved_record(path).distance == 480 * cm
@@ -143,7 +154,7 @@ test "of two games on one file, the wider record stays, whichever quits first" {
     }
 
     expect first.wait_for_exit(1s) == 0 and second.wait_for_exit(1s) == 0
-    expect arcs(saved_record()) == arcs(wide)
+    expect saved_record() == wide
     expect screen(start_game()).contains("record {words.meters(wide.distance)}")
   })
 }
@@ -245,7 +256,7 @@ test "wider exchanges in practice leave the file's bytes as they were" {
     write_file("a/b/mine", before)
     game = start_game()
     expect press(game, "t\x1b[B ").contains("10.0 m apart")
-    _ = play(game, 11 * meter, Rally(1, 5 * meter))
+    _ = play(game, 11 * meter, Rally(2, 5 * meter))  // Each rally takes the next seed.
     expect screen(game).contains("returns   practice") and not screen(game).contains(" 0 returns")
     expect press(game, "t\x1b[A ").contains("4.8 m apart   0 returns   record 4.8 m")
     expect quit(game) == 0 and screen(game).trim() == "Your widest exchange was 4.8 m."
@@ -261,7 +272,7 @@ test "a rally that's abandoned for practice keeps its record through a kill" {
     game.type_text("t\x1b[B ")
     while not game.terminal_output().contains("Press Space") { wait(1ms) }
     game.signal(:kill)
-    expect arcs(saved_record()) == arcs(played)
+    expect saved_record() == played
     expect screen(start_game()).contains("record {words.meters(played.distance)}")
   })
 }
