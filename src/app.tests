@@ -50,7 +50,7 @@ test "a new rally starts afresh, with the old record to beat" {
 fn App.play_for_winds(edit self) -> List<Int> {
   var player = Bot(0)
   while @rally.returns.size < 12 and not @rally.is_over() { @play_tick(edit player) }
-  @rally.returns.map(shot => Int(shot.flight.wind))
+  @rally.returns.map(shot => Int(shot.flight.air.wind))
 }
 
 test "each rally has its own gusts" {

@@ -13,8 +13,19 @@ pub type Wind = Int where -5 <= it <= 5
 const gravity = 1800
 const dip_per_spin = 108
 const push_per_wind = 45
+const draft_per_wind = push_per_wind / 5
 const kick_per_spin = 5000
 const percent_kept_in_bounce = 85
+
+// What a ball flies through. Only the shots of an old record have no draft, since they were played
+// before the hall had one.
+pub data Air { wind: Wind, has_draft: Bool = true }
+
+// The speed that the air adds to a ball at this x, in one tick.
+fn Air.push_at(self, x: Int) -> Int {
+  if court.is_outdoors(x) { return @wind * push_per_wind }
+  if @has_draft { @wind * draft_per_wind } else { 0 }
+}
 
 // All that someone who watches the ball can see of it.
 pub data Ball { at: Point, speed_x: Int, speed_y: Int, spin: Spin }
@@ -26,7 +37,7 @@ pub fn downward_pull(spin: Spin) -> Int { gravity + spin * dip_per_spin }
 
 // Moves the ball on by one tick, and returns what it touched. A ball that crashes stays where it
 // was.
-pub fn Ball.advance(edit self, wind: Wind) -> Touch? {
+pub fn Ball.advance(edit self, air: Air) -> Touch? {
   // A bounce is a falling ball on the table's surface, and is credited to the half that it's on.
   claim if result is some(:bounce(half)) {
     (old @at.y) >= court.table_top
@@ -40,7 +51,7 @@ pub fn Ball.advance(edit self, wind: Wind) -> Touch? {
   // A ball that flies on or bounces has touched nothing on its way.
   claim if result is some(:crash(_)) { @at == old @at } else { court.is_clear(old @at, @at) }
 
-  if court.is_outdoors(@at.x) { @speed_x += wind * push_per_wind }
+  @speed_x += air.push_at(@at.x)
   @speed_y -= downward_pull(@spin)
   ahead = Point { x: @at.x + @speed_x, y: @at.y + @speed_y }
   landing = landing_on_table(@at, ahead)

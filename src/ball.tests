@@ -8,7 +8,7 @@ fn ball_at(x: Int, y: Int, speed_x: Int = 0, speed_y: Int = 0, spin: Spin = 0) -
 fn first_touch(take start: Ball, wind: Wind = 0) -> (Touch, Ball) {
   var ball = start
   loop {
-    if ball.advance(wind) is some(touch) { return (touch, ball) }
+    if ball.advance(Air { wind }) is some(touch) { return (touch, ball) }
   }
 }
 
@@ -38,10 +38,32 @@ test "a ball goes out through the doorway" {
   expect touch == :crash(:ground) and ball.at.x > 20 * meter
 }
 
-test "the wind blows only outdoors" {
-  expect first_touch(ball_at(9 * meter, meter), 5).1.at.x == 9 * meter
+test "the wind blows outdoors, and a wind of 5 indoors is like one of 1 outdoors" {
+  (x, y, way) = (each(-12, -3, 3, 9) * meter, each(50, 200, 490) * cm, each(-1, 1))
+  drift = first_touch(ball_at(x, y), 5 * way).1.at.x - x
+  expect drift.sign() == way
+  expect drift == first_touch(ball_at(20 * meter, y), way).1.at.x - 20 * meter
   expect first_touch(ball_at(20 * meter, meter), 5).1.at.x > 20 * meter
   expect first_touch(ball_at(-20 * meter, meter), -5).1.at.x < -20 * meter
+}
+
+// How much a tick in this air speeds up a ball that's still.
+fn push(air: Air, x: Int) -> Int {
+  var ball = ball_at(x, meter)
+  _ = ball.advance(air)
+  ball.speed_x
+}
+
+test "the draft is a fifth of the wind from doorway to doorway, unless it's an old record's air" {
+  (wind, (door, outward)) = (each(-5..=5), each((-13 * meter, -1), (11 * meter, 1)))
+  (air, old_air) = (Air { wind }, Air { wind, has_draft: false })
+  expect push(air, door + outward) == 45 * wind and push(air, door) == 9 * wind
+  expect push(old_air, door + outward) == 45 * wind and push(old_air, door) == 0
+}
+
+test "the draft goes on pushing after the bounce" {
+  var ball = first_touch(ball_at(50 * cm, meter)).1
+  expect ball.advance(Air { wind: 5 }) is none and ball.speed_x == 45
 }
 
 test "topspin kicks the ball on and up, and backspin checks it" {

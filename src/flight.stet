@@ -1,5 +1,5 @@
 // One trip of the ball, from a bat to wherever it ends, and whether that counts as a return.
-import ./ball { Ball, Wind }
+import ./ball { Air, Ball, Wind }
 import ./court { Obstacle, Point, Side }
 
 pub type Ending = crashed(Obstacle) | own_half | second_bounce
@@ -7,7 +7,7 @@ pub type Ending = crashed(Obstacle) | own_half | second_bounce
 pub type Flight {
   pub readonly hitter: Side,
   pub readonly launch: Ball,
-  pub readonly wind: Wind,
+  pub readonly air: Air,
   pub readonly ball: Ball,
   pub readonly age: Int = 0,  // in ticks
   pub readonly bounces: List<Side> = [],
@@ -18,33 +18,35 @@ pub type Flight {
     @bounces.is_empty() or (@bounces.size == 1 and @bounces[0] != @hitter)
   }
 
-  // The launch and the wind are enough to replay it.
-  claim @age >= 0 and ball_after(@launch, @wind, @age) == @ball
+  // The launch and the air are enough to replay it.
+  claim @age >= 0 and ball_after(@launch, @air, @age) == @ball
 
-spec fn ball_after(launch: Ball, wind: Wind, ticks: Int) -> Ball? {
-  if ticks <= 0 { launch } else { moved(try ball_after(launch, wind, ticks - 1), wind) }
+spec fn ball_after(launch: Ball, air: Air, ticks: Int) -> Ball? {
+  if ticks <= 0 { launch } else { moved(try ball_after(launch, air, ticks - 1), air) }
 }
 
 // To a proof, this is none if the arithmetic overflows.
-fn moved(start: Ball, wind: Wind) -> Ball? {
+fn moved(start: Ball, air: Air) -> Ball? {
   var next = start
-  _ = next.advance(wind)
+  _ = next.advance(air)
   next
 }
 
-pub fn Flight.new(hitter: Side, launch: Ball, wind: Wind) -> Flight {
-  claim result.hitter == hitter and result.wind == wind and result.launch == launch
+pub fn Flight.new(hitter: Side, launch: Ball, wind: Wind, has_draft: Bool = true) -> Flight {
+  claim result.hitter == hitter
+    and result.air == Air { wind, has_draft }
+    and result.launch == launch
   claim result.ball == launch and result.bounces.is_empty() and result.ending is none
 
-  Flight { hitter, launch, wind, ball: launch }
+  Flight { hitter, launch, air: Air { wind, has_draft }, ball: launch }
 }
 
 pub fn Flight.advance(edit self) {
-  claim @hitter == old @hitter and @launch == old @launch and @wind == old @wind
+  claim @hitter == old @hitter and @launch == old @launch and @air == old @air
 
   // The ball moves on by a tick until the flight has ended, and then nothing changes.
   claim if (old @ending) is none {
-    @age == old @age + 1 and moved(old @ball, @wind) == @ball
+    @age == old @age + 1 and moved(old @ball, @air) == @ball
   } else {
     self == old self
   }
@@ -52,7 +54,7 @@ pub fn Flight.advance(edit self) {
   // A flight ends in a crash just when the ball hits something, and says what.
   claim every obstacle: Obstacle {
     if (old @ending) is none {
-      (@ending == :crashed(obstacle)) == (touch_of(old @ball, @wind) == :crash(obstacle))
+      (@ending == :crashed(obstacle)) == (touch_of(old @ball, @air) == :crash(obstacle))
     }
   }
 
@@ -60,7 +62,7 @@ pub fn Flight.advance(edit self) {
   claim court.is_clear(old @ball.at, @ball.at) or (@ball.at == old @ball.at and @ending is not none)
 
   // Every bounce is written down, and nothing else is.
-  claim if (old @ending) is none and touch_of(old @ball, @wind) is some(:bounce(half)) {
+  claim if (old @ending) is none and touch_of(old @ball, @air) is some(:bounce(half)) {
     @bounces == old @bounces + [half]
   } else {
     @bounces == old @bounces
@@ -68,7 +70,7 @@ pub fn Flight.advance(edit self) {
 
   if @ending is not none { return }
   @age += 1
-  touch = @ball.advance(@wind) else return
+  touch = @ball.advance(@air) else return
   match touch {
     :crash(obstacle) => @ending = :crashed(obstacle)
     :bounce(half) => {
@@ -82,9 +84,9 @@ pub fn Flight.advance(edit self) {
   }
 }
 
-fn touch_of(start: Ball, wind: Wind) -> ball.Touch? {
+fn touch_of(start: Ball, air: Air) -> ball.Touch? {
   var next = start
-  next.advance(wind)
+  next.advance(air)
 }
 
 // A second bounce can still spoil this, so a return is only judged once its flight is over.
@@ -104,13 +106,13 @@ pub fn Flight.is_playable(self) -> Bool {
 // Replays the flight so far, and returns where the ball was at its launch and after each tick.
 pub fn Flight.arc(self) -> List<Point> {
   claim result.size == @age + 1
-  claim every tick, point in result { ball_after(@launch, @wind, tick)?.at == point }
+  claim every tick, point in result { ball_after(@launch, @air, tick)?.at == point }
 
   var replay = @launch, points: List<Point> = [@launch.at]
   for done in 0..@age {
-    invariant ball_after(@launch, @wind, done) == replay and points.size == done + 1
+    invariant ball_after(@launch, @air, done) == replay and points.size == done + 1
 
-    _ = replay.advance(@wind)
+    _ = replay.advance(@air)
     points.push(replay.at)
   }
 
@@ -134,4 +136,6 @@ pub proof fn arc_is_what_was_played(flight: Flight) {
 
 // The flight as an onlooker would carry it on from here. They see the ball and its bounces, but
 // not the wind or how the shot was aimed.
-pub fn Flight.as_seen(self) -> Flight { Flight { ..self, launch: @ball, wind: 0, age: 0 } }
+pub fn Flight.as_seen(self) -> Flight {
+  Flight { ..self, launch: @ball, air: Air { wind: 0 }, age: 0 }
+}

@@ -67,8 +67,11 @@ test "the partner watches a shot for 0.3 s, and then runs at 0.75 m a second" {
 
 test "the partner runs for where the ball would go in still air, and so is fooled by the wind" {
   stroke = Stroke { lift: 5, spin: 0 }
-  from = Point { x: -20 * meter, y: athlete.waist }
-  var flight = stroke.hit_by_player(from, 0, each(-3, 3))
+  from = Point { x: each(-20, -4) * meter, y: athlete.waist }
+
+  // Into the wind, it takes an early swing to clear the net.
+  (timing, wind) = each((1, -3), (0, 3))
+  var flight = stroke.hit_by_player(from, timing, wind)
   for _ in 0..15 { flight.advance() }
   real = athlete.best_stand(flight) else panic("the shot isn't playable")
   guess = athlete.best_stand(Flight(:player, flight.ball, 0)) else panic("it doesn't look playable")

@@ -19,6 +19,7 @@ data SavedShot {
   stroke: Stroke,
   player_feet: Int,
   partner_feet: Int,
+  has_draft: Bool = false,  // A file from before the hall had a draft doesn't have this.
 }
 
 data SavedRecord { shots: List<SavedShot> }
@@ -32,11 +33,12 @@ fn to_saved(shot: Shot) -> SavedShot {
   SavedShot {
     hitter: shot.flight.hitter,
     launch: shot.flight.launch,
-    wind: shot.flight.wind,
+    wind: shot.flight.air.wind,
     ticks: shot.flight.age,
     stroke: shot.stroke,
     player_feet: shot.player_feet,
     partner_feet: shot.partner_feet,
+    has_draft: shot.flight.air.has_draft,
   }
 }
 
@@ -83,7 +85,7 @@ fn flown_again(saved: SavedShot) -> Shot? {
     return none
   }
 
-  var flight = Flight(hitter, launch, saved.wind)
+  var flight = Flight(hitter, launch, saved.wind, saved.has_draft)
   while flight.age < saved.ticks and flight.ending is none { flight.advance() }
   if flight.age != saved.ticks or not flight.is_good() { return none }
   Shot {
@@ -99,12 +101,14 @@ fn can_open(shot: Shot) -> Bool {
   shot.flight.hitter is :player and shot.partner_feet == rally.starting_stand
 }
 
-// The other friend hit the same ball where it was, and neither ran too fast in between.
+// The other friend hit the same ball where it was, in the same hall, and neither ran too fast in
+// between.
 fn can_follow(before: Shot, shot: Shot) -> Bool {
   ticks = before.flight.age
   before.flight.is_playable()
     and shot.flight.hitter != before.flight.hitter
     and shot.flight.launch.at == before.flight.ball.at
+    and shot.flight.air.has_draft == before.flight.air.has_draft
     and (shot.player_feet - before.player_feet).abs() <= rally.player_speed * ticks
     and (shot.partner_feet - before.partner_feet).abs() <= partner.speed * ticks
 }

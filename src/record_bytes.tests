@@ -23,7 +23,7 @@ test "every record that's played comes back with exactly its shots" (
 test "a record from far out in the wind comes back with exactly its arcs" {
   record = bot.record_of(60 * meter)
   loaded = decode(encode(record)) else panic("it wasn't read")
-  expect loaded == record and record.shots.any(shot => shot.flight.wind != 0)
+  expect loaded == record and record.shots.any(shot => shot.flight.air.wind != 0)
   expect loaded.shots.map(shot => shot.flight.arc()) == record.shots.map(shot => shot.flight.arc())
 }
 
@@ -72,6 +72,7 @@ type Forgery =
   | off_the_table
   | before_the_bounce
   | past_the_end
+  | partly_before_the_draft
 
 test "a rally that breaks a rule is refused, even with the right checksum" {
   var shots = bot.record_of(10 * meter).shots.map(to_saved)
@@ -94,6 +95,7 @@ test "a rally that breaks a rule is refused, even with the right checksum" {
     :off_the_table => shots[last].launch.speed_x *= 2
     :before_the_bounce => shots[last].ticks = 5
     :past_the_end => shots[last].ticks = 1000
+    :partly_before_the_draft => shots[0].has_draft = false
   }
 
   expect decode(sealed(shots)) is none

@@ -49,3 +49,15 @@ test "a late swing makes up for a tailwind, and an early one for a headwind" {
   expect not swing_from(30 * meter, stroke, wind: -5).is_good()
   expect swing_from(30 * meter, stroke, timing: 5, wind: -5).is_good()
 }
+
+test "the wind moves a bounce from indoors too, and more so for a lob" {
+  (distance, lift, depths) =
+    each((2, 5, [80, 96, 64]), (2, 9, [80, 116, 44]), (16, 4, [80, 110, 50]))
+  from = Point { x: -distance * meter, y: 95 * cm }
+  winds: List<Wind> = [0, 5, -5]
+  for at, wind in winds {
+    var flight = Stroke { lift, spin: 0 }.hit_by_player(from, 0, wind)
+    while flight.ending is none and flight.bounces.is_empty() { flight.advance() }
+    expect flight.is_good() and (flight.ball.at.x + cm / 2) / cm == depths[at]
+  }
+}

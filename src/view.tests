@@ -273,7 +273,8 @@ test "a player who is out of place is told which way to move" {
 test "a player who is too near is told to move back" {
   var game = Game()
   _ = game.press(" ")
-  game.skip_until(Bot(meter), app => app.rally.returns.size == 21)
+  game.skip_until(Bot(meter), app => app.rally.returns.size == 23)
+  expect game.app.rally.shot.stroke.lift >= 3  // A flatter ball is never overhead.
 
   // From just inside the ▲ the ball can still be met, so this goes in until it would pass overhead.
   for _ in 0..8 {
@@ -293,12 +294,13 @@ test "a player who is too far back is never told to move back, even as the ball 
   )
   stand = coach.stand(game.app.rally) else panic("the ball isn't playable")
   while not game.app.rally.is_over() {
-    if game.app.rally.player_goal < stand + 230 * cm { _ = game.press(left) }
+    if game.app.rally.player_goal < stand + 340 * cm { _ = game.press(left) }
     game.wait(1)
     expect not game.screen().contains("Move back")
   }
 
   expect not game.app.rally.was_in_reach
+  expect -game.app.rally.shot.flight.ball.at.x > game.app.rally.player_feet
 }
 
 test "the score has the gap now and the record so far, with a star only for a new record" {

@@ -62,7 +62,8 @@ test "a ball that drops in front of the partner is called too short" {
 
 test "a player who runs in under the ball is told that it went over them" {
   var game = Rally(1), player = Bot(meter)
-  while game.returns.size < 21 and not game.is_over() { player.play_tick(edit game) }
+  while game.returns.size < 23 and not game.is_over() { player.play_tick(edit game) }
+  expect game.shot.stroke.lift >= 3  // A flatter ball is never overhead.
   while not game.is_over() {
     if game.player_feet > 6 * meter { game.step_in() }
     game.tick()
@@ -115,13 +116,14 @@ fn coaxed_to(feet: Int) -> Rally {
   game
 }
 
-// Meets the ball with a perfectly timed swing, and stops as it's hit.
+// Steps back if need be, meets the ball with a perfectly timed swing, and stops as it's hit.
 fn after_hit(start: Rally, stroke: Stroke) -> Rally {
   var game = copy start
   game.change_lift(stroke.lift - game.stroke.lift)
   game.change_spin(stroke.spin - game.stroke.spin)
   while game.shot.flight.hitter is :partner {
     if game.is_over() { panic("the ball was missed") }
+    if coach.approach(game) is none { game.step_back() }
     if coach.approach(game)?.ticks == 0 { game.swing() }
     game.tick()
   }
@@ -140,10 +142,11 @@ test "a player who stands so far back that the ball skims past their ankles is t
   var game = coaxed_to(20 * meter)
   mark = coach.stand(game) else panic("the ball isn't playable")
   while not game.is_over() {
-    if game.player_goal < mark + 230 * court.cm { game.step_back() }
+    if game.player_goal < mark + 340 * court.cm { game.step_back() }
     game.tick()
   }
 
+  expect -game.shot.flight.ball.at.x > game.player_feet
   expect ending(game) == "It dropped in front of you. Get in to the ▲ next time."
 }
 
