@@ -48,7 +48,8 @@ None.
 - The partner aims to send the player as far back as they are themselves, or short if they were
   stretched, but never more than 3 m from where the player is, or nearer than 2.3 m to the net. If
   no stroke carries just that far, the player may have further to run: up to about 7 m, within
-  rule 6's limits of 40 m and 10 m.
+  rule 6's limits of 40 m and 10 m. In a wind, a partner who would be over 1 m out also tries
+  bouncing the ball nearer the net or the table's end.
 - The wind blows at up to 5 m a second. Every rally starts calm, and the wind changes only as the
   partner hits, by 2 at most.
 - In the hall, from doorway to doorway and at every height, a draft pushes the ball the same way as

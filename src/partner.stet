@@ -17,6 +17,9 @@ const longest_stretch = 60 * cm
 // The partner doesn't aim to make the player run further than this.
 const longest_run = 3 * meter
 
+// A reply that sends the player further than this from where they were wanted gets a second look.
+const tolerable_miss = meter
+
 // A ball that would bring the player nearer than this barely clears the table's end, and is lost
 // to anyone who isn't pressed against it.
 const nearest_wanted = 230 * cm
@@ -87,29 +90,40 @@ pub fn reply(from: Point, wanted: Int, wind: Wind) -> Reply {
     result.flight == Flight(:partner, result.stroke.launch(:partner, from, depth), wind)
   }
 
-  var best = Stroke { lift: 7, spin: 5 }, best_depth = stroke.sweet_depth, least_cost: Int? = none
+  var aim = best_aim(from, wanted, wind, tries_every_depth: false)
+
+  // The wind can leave even the best of those too deep or too short to get to in time.
+  if wind != 0 and aim is some(first) and (first.stand - wanted).abs() > tolerable_miss {
+    aim = best_aim(from, wanted, wind, tries_every_depth: true)
+  }
+
+  chosen = aim?.stroke else Stroke { lift: 7, spin: 5 }
+  launch = chosen.launch(:partner, from, aim?.depth else stroke.sweet_depth)
+  Reply { stroke: chosen, flight: Flight(:partner, launch, wind) }
+}
+
+// A playable shot, and where the player should stand for it.
+data Aim { stroke: Stroke, depth: Int, stand: Int }
+
+// Unless it tries every depth, it takes each stroke at the first where that's playable.
+fn best_aim(from: Point, wanted: Int, wind: Wind, tries_every_depth: Bool) -> Aim? {
+  var playable = List<Aim>()
   for lift in 1..=9 {
     for spin in -3..=8 {
       candidate = Stroke { lift, spin }
-      (depth, stand) = first_good_aim(candidate, from, wind) else continue
-
-      // A middling lift is the easiest to watch, and a ball near the middle of the half to judge.
-      cost =
-        (stand - wanted).abs() + (lift - 4).abs() * 10 * cm + (depth - stroke.sweet_depth).abs()
-      if least_cost is some(least) and least <= cost { continue }
-      (best, best_depth, least_cost) = (candidate, depth, cost)
+      for depth in depths {
+        flight = Flight(:partner, candidate.launch(:partner, from, depth * cm), wind)
+        stand = athlete.best_stand(flight) else continue
+        playable.push(Aim { stroke: candidate, depth: depth * cm, stand })
+        if not tries_every_depth { break }
+      }
     }
   }
 
-  Reply { stroke: best, flight: Flight(:partner, best.launch(:partner, from, best_depth), wind) }
+  playable.min_by(aim => aim.cost(wanted))
 }
 
-// Returns a depth at which this stroke is playable, and where the player should then stand.
-fn first_good_aim(candidate: Stroke, from: Point, wind: Wind) -> (Int, Int)? {
-  for depth in depths {
-    flight = Flight(:partner, candidate.launch(:partner, from, depth * cm), wind)
-    if athlete.best_stand(flight) is some(stand) { return (depth * cm, stand) }
-  }
-
-  none
+// A middling lift is the easiest to watch, and a ball near the middle of the half to judge.
+fn Aim.cost(self, wanted: Int) -> Int {
+  (@stand - wanted).abs() + (@stroke.lift - 4).abs() * 10 * cm + (@depth - stroke.sweet_depth).abs()
 }

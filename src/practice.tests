@@ -55,4 +55,7 @@ test "at every distance the feed lands, the player gets to it, and a stroke keep
   }
 
   expect not good.is_empty()
+
+  // The seed does decide the wind for the partner's reply, and these give -2 to 2 in turn.
+  for seed in [2, 4, 23, 1, 8] { expect keeps_it_going(Rally(seed, stand(distance)), good[0]) }
 }

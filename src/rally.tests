@@ -187,6 +187,29 @@ test "the player can get to the return from 10 m further back than the partner, 
   }
 }
 
+// A rafter stops the lobs here at the usual depth, and the draft carries a flatter ball on.
+test "with the wind behind a partner who is just outdoors, a player at the table gets to it" {
+  (height, wind) = (each(133, 136, 140) * cm, each(-5, -4))
+  for feet in 1300 * cm..1400 * cm by 4 * cm {
+    from = Point { x: feet + 30 * cm, y: height }
+    expect_friendly(after_reply(feet, from, feet - 10 * meter, wind, false))
+    expect_friendly(after_reply(feet, from, feet - 10 * meter, wind, true))
+  }
+}
+
+// The rafter leaves only the flattest shot here, and the draft holds that back.
+test "with the wind against a partner behind the first rafter, a player far back gets to it" {
+  for feet in 580 * cm..=595 * cm by cm {
+    for height in 117 * cm..=121 * cm by cm / 4 {
+      from = Point { x: feet - 50 * cm, y: height }
+      expect_friendly(after_reply(feet, from, feet + 10 * meter, 5, false))
+    }
+  }
+
+  from = Point { x: 5_381_944, y: 1_187_336 }
+  expect_friendly(after_reply(5_881_944, from, 15_881_944, 5, false))
+}
+
 test "from anywhere within 40 m the return lands, and a player within 10 m of level gets to it" (
   seed: u32,
 ) {
@@ -209,7 +232,7 @@ test "a player who lobs from 14 m and then holds ← outruns a return that lands
     player.play_tick(edit rally)
   }
 
-  rally.stroke = Stroke { lift: 9, spin: 1 }
+  rally.stroke = Stroke { lift: 9, spin: 0 }
   wait_for_ball(edit rally)
   rally.swing()
   play_until_hit_by(edit rally, :player)
