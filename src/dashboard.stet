@@ -4,7 +4,6 @@ import extra/tui { Color, Run, Style }
 import ./action
 import ./app { App }
 import ./coach { Preview }
-import ./court
 import ./rally { Rally }
 import ./stroke { Stroke }
 import ./words
@@ -30,12 +29,9 @@ pub fn show_score(app: App) {
   ]
 
   runs.append(record_so_far(app))
-  if court.is_outdoors(game.partner_feet) or court.is_outdoors(-game.player_feet) {
-    arrows = (if game.wind > 0 { "→" } else { "←" }).repeat(game.wind.abs())
-    runs.push(muted("   wind "))
-    runs.push(strong((if game.wind == 0 { "calm" } else { "{arrows}" }).pad_end(5), :cyan))
-  }
-
+  arrows = (if game.wind > 0 { "→" } else { "←" }).repeat(game.wind.abs())
+  runs.push(muted("   wind "))
+  runs.push(strong((if game.wind == 0 { "calm" } else { "{arrows}" }).pad_end(5), :cyan))
   line(runs)
 }
 

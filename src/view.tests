@@ -152,7 +152,7 @@ test "a late Space doesn't start a new rally, and a new rally keeps the record" 
 test "the dashboard shows the stroke, and what it would do" {
   var game = Game(each((64, 18), (80, 24)))
   text = game.press(" dd{down}")
-  expect text.contains("4.8 m apart   0 returns   record 0.0 m") and not text.contains("wind")
+  expect text.contains("4.8 m apart   0 returns   record 0.0 m   wind calm")
   expect text.contains("lift ■■■■····· 4") and text.contains("spin ···|■■······ topspin 2")
   expect text.contains("This shot draws your partner") and text.contains("▲") and text.contains("△")
   expect not text.contains("…")
@@ -327,7 +327,7 @@ test "the wind's arrows point the way that it blows" {
   expect game.screen().lines()[0].trim().ends_with("wind {shown}")
 }
 
-test "the wind is shown once the player alone is outdoors" {
+test "the wind is shown all the way from the hall to the lawn" {
   var game = Game()
   _ = game.press(" ")
   game.skip_until(
@@ -335,12 +335,56 @@ test "the wind is shown once the player alone is outdoors" {
     app => app.rally.player_feet > 9 * meter and app.rally.shot.flight.hitter is :player,
   )
   while game.app.rally.player_feet <= 13 * meter {
-    expect not game.screen().contains("wind") and not game.app.rally.is_over()
+    expect game.screen().contains("wind") and not game.app.rally.is_over()
     _ = game.press(left)
     game.wait(1)
   }
 
   expect game.screen().contains("wind") and game.app.rally.partner_feet < 11 * meter
+}
+
+fn Game.top_line(edit self) -> Text { @screen().lines()[0].trim() }
+
+test "a rally starts calm, and stays so until the partner hits the opening shot back" {
+  var game = Game(each((64, 18), (80, 24)))
+  expect game.top_line() == "4.8 m apart   0 returns   record 0.0 m   wind calm"
+  expect game.press(" ").contains("This shot draws your partner 0.6 m back.")
+  while game.app.rally.returns.is_empty() {
+    expect game.top_line().ends_with("wind calm")
+    if coach.approach(game.app.rally)?.ticks == 0 { _ = game.press(" ") }
+    game.wait(1)
+  }
+
+  expect game.app.rally.wind == 1 and game.top_line().ends_with("wind →")
+}
+
+test "practice in the hall shows the wind, and is calm again after a miss" {
+  var game = Game()
+  _ = game.press("t{down} ")
+  expect game.top_line() == "10.0 m apart   0 returns   practice   wind calm"
+  _ = game.press(" ")
+  game.skip_until(Bot(0), app => app.rally.wind == 2)
+  expect game.top_line().ends_with("practice   wind →→") and game.app.rally.gap() < 15 * meter
+  while not game.app.can_start_again() { game.app.tick() }
+  _ = game.press(" ")
+  expect game.top_line() == "10.0 m apart   0 returns   practice   wind calm"
+}
+
+test "at 64 by 18, the top line is whole at its longest" {
+  var game = Game((64, 18))
+  game.app = App(4)  // This seed has the strongest headwind at return 220.
+  _ = game.press(" ")
+  game.skip_until(Bot(70 * cm), app => app.rally.gap() > 132 * meter)
+  game.skip_until(Bot(0), app => app.rally.returns.size == 220)
+  while words.meters(game.app.rally.gap()) != "133.0 m" {
+    expect game.app.rally.returns.size == 220 and not game.app.rally.is_over()
+    game.app.make_move(if game.app.rally.gap() < 133 * meter { :step_back } else { :step_in })
+    game.app.tick()
+  }
+
+  record = words.meters(game.app.record.distance)
+  expect game.app.record.distance > 100 * meter
+  expect game.top_line() == "133.0 m apart   220 returns   record {record} ★   wind ←←←←←"
 }
 
 test "a shot that would fail is marked, and says why" {
@@ -463,7 +507,7 @@ test "the list stops the game, and leaving it changes nothing" {
 test "practice waits, says so, and leaves the record and the list as they were" {
   var game = Game(saved: bot.record_of(1))
   waiting = game.press("t{down} ")
-  expect waiting.lines()[0].trim() == "10.0 m apart   0 returns   practice"
+  expect waiting.lines()[0].trim() == "10.0 m apart   0 returns   practice   wind calm"
   expect waiting.contains("Press Space for the feed")
   game.wait(250)
   expect game.screen() == waiting
@@ -474,7 +518,8 @@ test "practice waits, says so, and leaves the record and the list as they were" 
   expect game.screen().contains("4 returns   practice") and not game.screen().contains("★")
   expect game.press("r").contains("Widest exchange: 4.8 m")
   expect choices(game.press("t")) == ["Real rally", "▸ 10 m"]
-  expect game.press("{up} ").lines()[0].trim() == "4.8 m apart   0 returns   record 4.8 m"
+  expect game.press("{up} ").lines()[0].trim()
+    == "4.8 m apart   0 returns   record 4.8 m   wind calm"
   game.wait(10)
   expect game.app.rally.shot.flight.age == 10
 }
