@@ -58,3 +58,20 @@ test "a ball that's tucked under the table's edge is out of reach" {
   expect can_reach(:partner, nearest_stand, Point { x: 120 * cm, y: 80 * cm })
   expect can_reach(:partner, nearest_stand, Point { x: 170 * cm, y: 35 * cm })
 }
+
+test "in any wind, someone on the best stand meets the ball" {
+  (wind, feet) = (each(-5, -1, 1, 5), each(170, 240, 500, 900, 1400, 3000) * cm)
+  from = Point { x: reach_ahead - feet, y: waist }
+  for lift in 1..=9 {
+    for spin in -3..=8 {
+      var flight = Stroke { lift, spin }.hit_by_player(from, 0, wind)
+      stand = best_stand(flight) else continue
+      while not (flight.is_playable() and can_reach(:partner, stand, flight.ball.at)) {
+        expect flight.ending is none
+        flight.advance()
+      }
+
+      expect flight.is_good()
+    }
+  }
+}

@@ -54,6 +54,14 @@ pub fn approach(game: Rally) -> Approach? {
 
 // If the player isn't placed to meet the ball yet, this is the shot from where they should be.
 pub fn preview(game: Rally, chosen: Stroke) -> Preview? {
+  // It's the whole of the flight that Rally.tick starts, for a swing with this timing from there.
+  claim if result is some(shown) {
+    real = chosen.hit_by_player(shown.flight.launch.at, shown.timing, game.wind)
+    shown.flight.launch == real.launch
+      and shown.flight.air == real.air
+      and shown.flight.ending is not none
+  }
+
   from = if approach(game) is some(meeting) {
     meeting.at
   } else {
@@ -90,6 +98,8 @@ fn hazard_beside(safe: [Timing], chosen: Stroke, from: Point, wind: Wind) -> Obs
 }
 
 fn finished(start: Flight) -> Flight {
+  claim result.launch == start.launch and result.air == start.air and result.ending is not none
+
   var flight = start
   while flight.ending is none { flight.advance() }
   flight

@@ -21,6 +21,34 @@ test "a swing at the advised moment flies as the preview showed" {
   expect stand(game) is none and preview(game, game.stroke) is none
 }
 
+test "in any wind, indoors or out, every point of the preview is where the shot then goes" (
+  seed: u8,
+  lift: stroke.Lift,
+  spin: ball.Spin,
+) {
+  var game = Rally(seed), player = Bot(120 * cm)
+  returns = 1 + 2 * (Int(seed) % 16)
+  while not (game.returns.size == returns and approach(game)?.ticks == 10) {
+    expect not game.is_over()
+    player.play_tick(edit game)
+  }
+
+  game.change_lift(lift - game.stroke.lift)
+  game.change_spin(spin - game.stroke.spin)
+  shown = preview(game, game.stroke) else panic("there's no preview")
+  while approach(game) is some(meeting) and meeting.ticks > shown.timing { game.tick() }
+  game.swing()
+  while game.shot.flight.hitter is :partner and not game.is_over() { game.tick() }
+  expect game.shot.flight.hitter is :player
+  arc = shown.flight.arc()
+  while game.shot.flight.hitter is :player and not game.is_over() {
+    expect game.shot.flight.ball.at == arc[game.shot.flight.age]
+    game.tick()
+  }
+
+  if game.is_over() { expect game.shot.flight == shown.flight }
+}
+
 test "the advice allows for a player who is still running as the ball arrives" {
   var waiting = Rally(1), player = Bot(meter)
   returns = each(0, 3, 11)

@@ -1,5 +1,5 @@
 // Turns a choice of lift and spin, and the timing of a swing, into a flying ball.
-import ./ball { Ball, Spin, Wind }
+import ./ball { Air, Ball, Spin, Wind }
 import ./court { Point, Side, cm }
 import ./flight { Flight }
 
@@ -42,5 +42,9 @@ pub fn Stroke.launch(self, hitter: Side, from: Point, depth: Int) -> Ball {
 }
 
 pub fn Stroke.hit_by_player(self, from: Point, timing: Timing, wind: Wind) -> Flight {
+  // It flies in the wind and its draft, but leaves the bat as it would in still air.
+  claim result.air == Air { wind, has_draft: true }
+  claim result.launch == @launch(:player, from, depth_for(timing, from.x))
+
   Flight(:player, @launch(:player, from, depth_for(timing, from.x)), wind)
 }

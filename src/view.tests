@@ -167,12 +167,13 @@ test "a swing while the marker is on the solid bar makes a return, and a record 
   expect game.screen().contains("2 returns   record 4.8 m ★")
 }
 
-// Plays until the friends are far apart in this wind, with the player waiting for a distant ball.
-fn Game.in_wind(wind: Int) -> Game {
+// Plays until the friends are far apart in this wind, or else both still in the hall, with the
+// player waiting for a distant ball.
+fn Game.in_wind(wind: Int, is_indoors: Bool = false) -> Game {
   var game = Game()
   _ = game.press(" ")
-  game.skip_until(Bot(meter), app => {
-    app.rally.gap() > 50 * meter
+  game.skip_until(Bot(if is_indoors { 0 } else { meter }), app => {
+    (if is_indoors { app.rally.gap() < 12 * meter } else { app.rally.gap() > 50 * meter })
       and app.rally.wind == wind
       and coach.approach(app.rally)?.ticks == 44
   })
@@ -196,8 +197,8 @@ fn swing_outcome(start: Rally) -> Char {
 }
 
 test "in any wind, a swing lands just where the meter is solid, and the ball is green then" {
-  wind = each(-4, 0, 4)
-  var game = Game.in_wind(wind)
+  (wind, is_indoors) = (each(-4, 0, 4), each(false, true))
+  var game = Game.in_wind(wind, is_indoors)
   bar = game.meter()
   for at in 1..bar.size {
     game.wait(1)
@@ -208,13 +209,13 @@ test "in any wind, a swing lands just where the meter is solid, and the ball is 
 
   // A tailwind calls for a late swing and a headwind for an early one, so a mirror image won't do.
   (early, late) = (bar[37..44].count(cell => cell == '█'), bar[45..].count(cell => cell == '█'))
-  expect early + late > 0 and (wind == 0 or (late - early).sign() == wind.sign())
+  expect early + late > 0 and (wind == 0 or is_indoors or (late - early).sign() == wind.sign())
 }
 
 fn Game.lens(self) -> Lens { Lens { camera: @app.camera, columns: 80, rows: 19 } }
 
 test "the dotted arc and the two marks on the ground show what then happens, in any wind" {
-  var game = Game.in_wind(each(-4, 0, 4))
+  var game = Game.in_wind(each(-4, 0, 4), is_indoors: each(false, true))
   (marks, lens) = (frames.marks(game.frame(), top: 1), game.lens())
   bar = game.meter()
   solid = List.filled_by(bar.size, at => at).filter(at => bar[at] == '█')
