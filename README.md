@@ -22,6 +22,9 @@ The dotted arc is the shot you've chosen, and the △ is where it would send you
 manage a meter or two. Ask for more and they block it back short, or miss it. They send you as far
 back as they are, and you need that room, since a shot carries further from further back.
 
+The top line shows the wind outdoors, with an arrow for each meter a second. In the hall it's only a
+draft, a fifth as strong, so you can learn to read it there. The meter and the marks allow for it.
+
 Practice starts you both far out, at any distance up to the first 5 m step beyond your record, and
 80 m at most. It never changes your record.
 
@@ -64,6 +67,13 @@ in a second is only tested.
    refuses to replace what can't be read as a record. That the new bytes read back as exactly your
    record is checked on every save. Telling a record from a damaged file, and the writing itself,
    are only tested.
+9. Nothing of this rule is proved.
+10. The shot that's previewed is a whole flight, with the launch and the air that a real swing has
+    from that point and with that timing. That you then meet the ball at that point, and the drawing
+    of the dots, are only tested.
+11. In each tick without a bounce, the air in the hall changes the ball's speed by exactly a fifth of
+    what it does outdoors, and calm air doesn't change it. The exception is a record from before the
+    draft, which is replayed without one. The tick of a bounce is only tested.
 
 ## What's only tested
 - Rule 6: that your partner's return lands, from out to 110 m, and that out to 40 m you can get to
@@ -72,6 +82,7 @@ in a second is only tested.
 - Rule 8, on a simulated disk that fills, fails, stalls and loses power, with games that are killed
   or share a file. So is when the record is saved, and that play doesn't wait for the disk.
 - Rule 9, at each of the 15 distances.
+- That a record from before the draft opens with the arcs that were played, on two saved samples.
 - The physics: how lift, spin, timing and wind shape a shot, and that a ball flies on when nothing
   is in its way.
 - All of the screen and the keys. The record's arcs, the meter, the dotted arc and the marks on the
@@ -86,4 +97,6 @@ holds the whole game. `record_bytes` is the saved format, `record_file` reads an
 behind rule 5.
 
 A saved record holds how each shot was hit, and its arcs are flown again as it's read. So a change to
-the physics would make old records unreadable, and a test in src/record_bytes.tests notices that.
+the physics has to keep the old way for old shots, as `has_draft` does, or old records would be
+unreadable. Tests in src/record_bytes.tests notice that. A release from before the draft refuses a
+record that's saved now, and leaves the file as it is.

@@ -61,7 +61,10 @@ test "the draft is a fifth of the wind from doorway to doorway, unless it's an o
   expect push(old_air, door + outward) == 45 * wind and push(old_air, door) == 0
 }
 
-test "the draft goes on pushing after the bounce" {
+test "the draft goes on pushing at the bounce and after it" {
+  // The push comes first in the tick of the bounce, which keeps 85% of it.
+  expect first_touch(ball_at(50 * cm, court.table_top, speed_y: -cm), 5).1.speed_x == 38
+
   var ball = first_touch(ball_at(50 * cm, meter)).1
   expect ball.advance(Air { wind: 5 }) is none and ball.speed_x == 45
 }

@@ -37,6 +37,15 @@ test "a tie keeps the one that was saved first" {
   expect file().load() == first
 }
 
+test "a record from before the draft stays as it is until a wider one is saved" {
+  Fs.files["a/b/mine"] = samples.before_the_draft()
+  file().save(bot.record_of(8 * meter))
+  expect io.read("a/b/mine") == samples.before_the_draft()
+  wider = bot.record_of(file().load().distance + 1)
+  file().save(wider)
+  expect file().load() == wider
+}
+
 test "what isn't a record is neither loaded nor overwritten" {
   record = bot.record_of(8 * meter)
   good = encode(record)
