@@ -39,9 +39,9 @@ It's saved as you play, with all its shots and arcs, in the first of these whose
 A file that isn't a whole record is never overwritten, so to start afresh, move it or remove it.
 
 ## What's proved
-The numbers are those of the rules in NOTES.md. Each proof covers the calls that return, and
-arithmetic overflow is checked at run time. The game moves in ticks, and that there are 50 of them
-in a second is only tested.
+Each item says how much is proved of the rule with the same number in NOTES.md. The proofs don't rule
+out a crash or a hang, and arithmetic overflow is checked at run time. The game moves in ticks, and
+that there are 50 of them in a second is only tested.
 
 1. A shot is counted as a return exactly when it has had one bounce, on the far half, by the end of
    its flight (the opening feed never is). Nobody hits a ball before that bounce, or after a second.
@@ -63,14 +63,15 @@ in a second is only tested.
    you are. Where the ball then goes is only tested.
 7. Nothing that's done in practice changes the game's record, and the only way from practice to a
    real rally is to start one at 4.8 m. That only the game's record is saved is only tested.
-8. Only the choice of what to write is proved: a save keeps a record that's at least as wide, and
-   refuses to replace what can't be read as a record. That the new bytes read back as exactly your
-   record is checked on every save. Telling a record from a damaged file, and the writing itself,
-   are only tested.
+8. Only the choice of what to write is proved: a save never chooses to replace a record that's at
+   least as wide as yours, or a file that it can't read as a record. That the new bytes read back as
+   exactly your record is checked on every save. Telling a record from a damaged file, the writing
+   itself, and that a wider record does get saved, are only tested.
 9. Nothing of this rule is proved.
-10. The shot that's previewed is a whole flight, with the launch and the air that a real swing has
-    from that point and with that timing. That you then meet the ball at that point, and the drawing
-    of the dots, are only tested.
+10. The shot behind the dotted arc flies just as a real one would, in the same wind and draft, if
+    you hit it from the same spot with the same timing. The arc is for a swing in the middle of the
+    meter's solid part, so an earlier or a later one goes elsewhere. That it picks the right spot and
+    timing is only tested, as are the meter, the △ and the drawing of the dots.
 11. In each tick without a bounce, the air in the hall changes the ball's speed by exactly a fifth of
     what it does outdoors, and calm air doesn't change it. The exception is a record from before the
     draft, which is replayed without one. The tick of a bounce is only tested.
