@@ -48,3 +48,41 @@ before it, and goes long, is called late. A player who takes the advice misses b
 - A new record outlasted Q, Ctrl-C, SIGTERM, SIGHUP, SIGQUIT, SIGKILL and a closed terminal.
 - The rally, the help, a 121 m record and practice at 80 m, at 64 by 18. The game keeps its pace at
   240 by 65. At 480 by 135, with a stream of keys, it ran at about 60% of that.
+
+## 2027-01-09, at 3dbbb51
+
+This looked where the review above didn't, and found no new bug. The code hasn't changed since, so
+that review's bug and its four questions still stand.
+
+### For the owner to decide
+- **From about 204 m apart, some balls have no answer.** Of 300 rallies by a bot with perfect timing,
+  86 ended on a ball that no lift, spin or swing in the solid part could send back to the partner,
+  from where the bot stood. Most were in a wind of 1 toward the partner. With `Rally(299)` and
+  `Bot(90 * cm)`, at 213 returns, the nearest that any stroke comes is "This shot brings your partner
+  6.9 m in." That's inside rule 6's 110 m, but that rule only promises that the partner's shot lands.
+- **A swing that's much too early can't be tried again for 0.44 s,** and no page says so. On the
+  opening feed, press Space 0.3 s too soon, and again in the middle of the solid part. The second
+  press does nothing, and the game says "You missed. Swing as the marker crosses the solid bar."
+- **A record's path with `..` after a missing folder can't be saved to.** With `--record n/../r` and no
+  `n`, the game starts, but on quitting says "access is denied" and exits with 1. The new record is
+  lost. The same goes for XDG_DATA_HOME. It works if the folder before the `..` is there.
+- **With 16 colors, a few things match their backdrop.** Outdoors, the friends' legs are as blue as
+  the sky, and a dot of the arc is lost against a tree. Nothing vanished that way with 256 colors.
+
+### Tried, and found right
+- The shot's description against what then happened, for all 108 strokes on 1,296 balls, swung at
+  the advised moment. Every fault that it foretold came true, and the partner returned every shot
+  that was said to move them less than 1.4 m.
+- A partner who starts on the △, or half a meter either side, met all of 36,656 shots, in every wind
+  and out to 110 m, although the wind misleads them.
+- Beyond rule 6's 40 m: a player who takes half a second to react got to all of 23,021 replies from
+  40 to 110 m. Replies also landed from 18,645 spots and winds close to the table, the partner's
+  rafters, their doorway and 110 m.
+- 200 records that were saved by the code from before the draft (0bdcb7f), up to 221 m wide, opened
+  with the same distance and the same arcs. A record of 3,102 returns opens and steps promptly.
+- 6,000 damaged records with a mended checksum: each was refused or opened, with no crash or hang.
+- The built game with about 20 settings of HOME, XDG_DATA_HOME and LOCALAPPDATA: empty, relative,
+  linked and not UTF-8. Six games made the same new file at once. A write that was cut short was
+  reported, and left no file.
+- Ctrl-Z and back, a pasted Space, junk and mouse bytes among the keys, no terminal, a terminal of
+  1 by 1, and NO_COLOR.
