@@ -212,6 +212,78 @@ test "in any wind, a swing lands just where the meter is solid, and the ball is 
   expect early + late > 0 and (wind == 0 or is_indoors or (late - early).sign() == wind.sign())
 }
 
+// The line under the stroke's gauges.
+fn Game.commentary(edit self) -> Text {
+  lines = @screen().lines().map(line => copy line)
+  lines[lines.size - 2].trim()
+}
+
+// The last 15 cells of the meter, where a swing meets the ball.
+fn Game.bar(edit self) -> List<Char> { copy @meter().last_items(15) }
+
+// Plays until the ball after this many returns is 12 ticks from the middle of the bar.
+fn Game.at_return(player: Bot, returns: Int) -> Game {
+  var game = Game()
+  _ = game.press(" ")
+  game.skip_until(
+    player,
+    app => app.rally.returns.size == returns and coach.approach(app.rally)?.ticks == 12,
+  )
+
+  game
+}
+
+// What would be said of a swing with the ● in this column of the bar, counted from 0: first as the
+// ball flies, and then if that shot ends the rally.
+fn Game.words_for(self, column: Int) -> (Text, Text?) {
+  var game = Game { app: @app, session: ui.Session.new((80, 24)) }
+  while coach.approach(game.app.rally) is some(meeting) and meeting.ticks > 7 - column {
+    game.app.tick()
+  }
+
+  expect game.bar().find('●') == column
+  game.app.act()
+  while game.app.rally.shot.flight.hitter is :partner and not game.app.rally.is_over() {
+    game.app.tick()
+  }
+
+  praise = game.commentary()
+  while game.app.rally.shot.flight.hitter is :player and not game.app.rally.is_over() {
+    game.app.tick()
+  }
+
+  (praise, if game.app.rally.is_over() { game.commentary() } else { none })
+}
+
+test "in a headwind, a swing's timing is measured from the solid part, left of the bar's middle" {
+  var game = Game.at_return(Bot(120 * cm), 51)
+  expect game.top_line().starts_with("69.3 m apart") and game.top_line().ends_with("wind ←←")
+  expect game.app.rally.stroke == Stroke { lift: 4, spin: 5 }
+  expect game.bar() == "░░░██░░░░░░░░░░".char_list()
+  expect game.words_for(3).0 == "Sweet!" and game.words_for(4).0 == "Sweet!"
+  expect game.words_for(2).1 == "A little early, and your shot misses the table."
+  expect game.words_for(5).1 == "A little late, and your shot hits the net."
+  expect game.words_for(7).1 == "A little late, and your shot hits the net."
+  expect game.words_for(8).1 == "Very late, and your shot hits the net."
+}
+
+test "in a tailwind, a swing's timing is measured from the solid part, right of the bar's middle" {
+  var game = Game.at_return(Bot(110 * cm), 109)
+  expect game.top_line().starts_with("126.9 m apart") and game.top_line().ends_with("wind →→→→→")
+  expect game.app.rally.stroke == Stroke { lift: 8, spin: 5 }
+  expect game.bar() == "░░░░░░░░░░██░░░".char_list()
+  expect game.words_for(9).1 == "A little early, and your shot misses the table."
+  expect game.words_for(12).1 == "A little late, and your shot hits the net."
+}
+
+test "a swing's timing is measured from the middle of a solid bar, and not at all without one" {
+  var game = Game()
+  _ = game.press(" ")
+  expect game.bar() == "█".repeat(15).char_list() and game.words_for(4).0 == "A little early!"
+  _ = game.press("d".repeat(7))
+  expect not game.bar().has('█') and game.words_for(4) == ("", "Your shot hits a rafter.")
+}
+
 fn Game.lens(self) -> Lens { Lens { camera: @app.camera, columns: 80, rows: 19 } }
 
 test "the dotted arc and the two marks on the ground show what then happens, in any wind" {
