@@ -2,6 +2,7 @@ import ./athlete
 import ./bot { Bot }
 import ./court { Side, cm, meter }
 import ./frames { Mark }
+import ./practice
 import ./rally { Rally }
 import ./record { Record, Shot }
 import ./stroke { Stroke }
@@ -282,6 +283,52 @@ test "a swing's timing is measured from the middle of a solid bar, and not at al
   expect game.bar() == "█".repeat(15).char_list() and game.words_for(4).0 == "A little early!"
   _ = game.press("d".repeat(7))
   expect not game.bar().has('█') and game.words_for(4) == ("", "Your shot hits a rafter.")
+}
+
+// What a swing in this column should be called, going only by the bar as it's drawn.
+fn fair_word(bar: [Char], column: Int) -> Text? {
+  solid = List.filled_by(bar.size, at => at).filter(at => bar[at] == '█')
+  if solid.is_empty() { return none }
+  after_arc = column - solid[(solid.size - 1) / 2]
+  if after_arc.abs() <= 1 and bar[column] == '█' { return "Sweet" }
+  "{if after_arc.abs() >= 5 { "Very" } else { "A little" }} {if after_arc > 0 { "late" } else { "early" }}"
+}
+
+fn Game.expect_fair_words(edit self) {
+  bar = @bar()
+  for column in 0..bar.size {
+    (praise, last_words) = @words_for(column)
+    word = fair_word(bar, column)
+    expect praise == if word is some(fair) { "{fair}!" } else { "" }
+
+    // A good shot that beats the partner isn't blamed on the swing.
+    said = last_words else continue
+    if said.contains("Your partner couldn't") { continue }
+    expect said.starts_with(
+      if word is some(fair) and fair != "Sweet" { "{fair}, and your shot" } else { "Your shot" }
+    )
+  }
+}
+
+test "at any distance and in any wind, the words for a swing point to the solid part's middle" (
+  seed: u8,
+  lift: stroke.Lift,
+  spin: ball.Spin,
+) {
+  set_time_limit(120s)
+  var game = Game()
+  game.app = App(seed)
+  game.app.start(practice.modes(80 * meter)[seed % 16])
+  if game.app.is_waiting { game.app.act() }
+  game.skip_until(
+    Bot(0),
+    app => app.rally.returns.size == 3 and coach.approach(app.rally)?.ticks == 12,
+  )
+
+  // The bot's stroke has a solid part, and one that's drawn often has none.
+  game.expect_fair_words()
+  _ = game.press(down.repeat(8) + up.repeat(lift - 1) + "a".repeat(11) + "d".repeat(spin + 3))
+  game.expect_fair_words()
 }
 
 fn Game.lens(self) -> Lens { Lens { camera: @app.camera, columns: 80, rows: 19 } }
