@@ -22,9 +22,11 @@ None.
    overwritten.
 9. At every practice distance the feed lands, I can get to it, and some stroke of mine keeps the
    rally going.
-10. In any wind, indoors or out, the dotted arc shows where my shot will really go.
+10. In any wind, indoors or out, the dotted arc shows where my shot will really go if I swing in the
+    middle of the meter's solid part.
 11. The draft never pushes the ball harder than a fifth of the wind outdoors, and in calm air there's
     none.
+12. Being told that I was early or late always points me toward the solid part's middle.
 
 ## Other rules
 ### Play
@@ -56,6 +58,10 @@ None.
   the wind and a fifth as hard, before and after the bounce, whoever hit it, in practice too.
 - The meter, the dotted arc, its description, the ▲ and the △ allow for the wind and the draft. The
   partner allows for them when aiming, but not when running.
+- A swing's timing is measured from the one that the dotted arc is for, with the stroke that was hit
+  and from where the ball was met. Of two middle columns, that's the left. Within 1 tick is "Sweet",
+  2 to 4 is "A little" early or late, and 5 or more is "Very". Outside the solid part, 1 tick is "A
+  little" too. A shot that had no solid part gets no word on its timing, as it flies or at its end.
 - The top line always shows the outdoor wind: "calm", or an arrow for each meter a second.
 - The player has a doorway too, which leads to a lawn. Neither the lawn nor the lot has an end.
 - Both friends can reach from 50 cm ahead of their feet to 30 cm behind, and from 35 to 140 cm up.

@@ -75,6 +75,9 @@ that there are 50 of them in a second is only tested.
 11. In each tick without a bounce, the air in the hall changes the ball's speed by exactly a fifth of
     what it does outdoors, and calm air doesn't change it. The exception is a record from before the
     draft, which is replayed without one. The tick of a bounce is only tested.
+12. Given the solid part, a shot is judged early only if the swing came before its middle, late only
+    if it came after, and sweet only if it was a solid one. There's no judgment just when there's no solid
+    part. That it's the solid part you saw, and the words on the screen, are only tested.
 
 ## What's only tested
 - Rule 6: that your partner's return lands, from out to 110 m, and that out to 40 m you can get to

@@ -21,6 +21,9 @@ pub data Preview {
   hazard: Obstacle?,
 }
 
+// How a swing compares with the one that the dotted arc was for.
+pub type Verdict = very_late | late | sweet | early | very_early
+
 // With fewer safe timings than this, another lift may be the better choice.
 const roomy_timings = 8
 
@@ -68,14 +71,8 @@ pub fn preview(game: Rally, chosen: Stroke) -> Preview? {
     Point { x: athlete.ideal_lead - (try stand(game)), y: athlete.waist }
   }
 
-  var safe = List<Timing>()
-  for timing in -7..=7 {
-    if athlete.best_stand(chosen.hit_by_player(from, timing, game.wind)) is not none {
-      safe.push(timing)
-    }
-  }
-
-  timing = if safe.is_empty() { 0 } else { safe[safe.size / 2] }
+  safe = safe_timings(chosen, from, game.wind)
+  timing = middle(safe) else 0
   flight = chosen.hit_by_player(from, timing, game.wind)
   hazard = if safe.size < roomy_timings {
     hazard_beside(safe, chosen, from, game.wind)
@@ -84,6 +81,43 @@ pub fn preview(game: Rally, chosen: Stroke) -> Preview? {
   }
 
   Preview { safe, timing, stand: athlete.best_stand(flight), flight: finished(flight), hazard }
+}
+
+// The meter's solid part, from late to early.
+fn safe_timings(chosen: Stroke, from: Point, wind: Wind) -> List<Timing> {
+  var safe = List<Timing>()
+  for timing in -7..=7 {
+    if athlete.best_stand(chosen.hit_by_player(from, timing, wind)) is not none {
+      safe.push(timing)
+    }
+  }
+
+  safe
+}
+
+fn middle(safe: [Timing]) -> Timing? { safe.get(safe.size / 2) }
+
+// Returns none unless the last shot is the player's, and the meter had a solid part for it.
+pub fn verdict(game: Rally) -> Verdict? {
+  flight = game.shot.flight
+  if flight.hitter is :partner { return none }
+  swing = game.timing else panic("the player's shot has a timing")
+  judge(swing, safe_timings(game.shot.stroke, flight.launch.at, flight.air.wind))
+}
+
+fn judge(swing: Timing, safe: [Timing]) -> Verdict? {
+  claim (result is none) == safe.is_empty()
+
+  // Advice always leads toward the middle of the solid part, and a swing outside it is never sweet.
+  claim if result is some(:early | :very_early) { swing > safe[safe.size / 2] }
+  claim if result is some(:late | :very_late) { swing < safe[safe.size / 2] }
+  claim if result is some(:sweet) { safe.has(swing) }
+
+  ticks_early = swing - try middle(safe)
+  if ticks_early.abs() <= 1 and safe.has(swing) { return :sweet }
+  if ticks_early >= 5 { return :very_early }
+  if ticks_early <= -5 { return :very_late }
+  if ticks_early > 0 { :early } else { :late }
 }
 
 fn hazard_beside(safe: [Timing], chosen: Stroke, from: Point, wind: Wind) -> Obstacle? {

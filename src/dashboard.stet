@@ -116,9 +116,6 @@ fn commentary(game: Rally, preview: Preview?) -> Run {
     return strong(words.outlook(shot, game.partner_feet), color)
   }
 
-  if game.shot.flight.hitter is :player and game.timing is some(timing) {
-    return strong("{words.timing(timing)}!")
-  }
-
+  if coach.verdict(game) is some(verdict) { return strong("{words.timing(verdict)}!") }
   muted(" ")
 }

@@ -1,9 +1,8 @@
 // What the game says about distances, shots and the end of a rally.
-import ./coach { Preview }
+import ./coach { Preview, Verdict }
 import ./court { cm, meter }
 import ./flight { Ending }
 import ./rally { Rally }
-import ./stroke { Timing }
 
 // Rounds down, so that a record never reads as more than was played.
 pub fn meters(length: Int) -> Text {
@@ -33,12 +32,12 @@ table fault(ending: Ending) -> Str {
   :second_bounce        => "bounces twice"
 }
 
-pub table timing(ticks_early: Timing) -> Str {
-  -7..=-5 => "Very late"
-  -4..=-2 => "A little late"
-  -1..=1  => "Sweet"
-  2..=4   => "A little early"
-  else    => "Very early"
+pub table timing(verdict: Verdict) -> Str {
+  :very_late  => "Very late"
+  :late       => "A little late"
+  :sweet      => "Sweet"
+  :early      => "A little early"
+  :very_early => "Very early"
 }
 
 // What the chosen shot would do to a partner who stands here.
@@ -65,8 +64,11 @@ pub fn ending(game: Rally) -> Text? {
   cause = try flight.ending
   if flight.is_good() and cause is :crashed(:ground) { return unreturned(game) }
   if flight.hitter is :partner { return "Your partner's shot {fault(cause)}." }
-  swing = game.timing else panic("the player's shot has a timing")
-  "{if swing.abs() > 1 { "{timing(swing)}, and your" } else { "Your" }} shot {fault(cause)}."
+  if coach.verdict(game) is some(verdict) and verdict is not :sweet {
+    return "{timing(verdict)}, and your shot {fault(cause)}."
+  }
+
+  "Your shot {fault(cause)}."
 }
 
 fn unreturned(game: Rally) -> Text {

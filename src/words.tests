@@ -11,10 +11,17 @@ test spin {
   -3 => "backspin 3"
 }
 
-test "a swing is called early or late only if it was" {
+test "on a bar that's all solid, a swing is called early or late only if it was" {
   early = each(-7..=7)
-  expect timing(early).ends_with("early") == (early > 1)
-  expect timing(early).ends_with("late") == (early < -1)
+  var game = Rally(1)
+  expect coach.preview(game, game.stroke)?.safe.size == 15
+  while game.is_feed {
+    if coach.approach(game)?.ticks == early { game.swing() }
+    game.tick()
+  }
+
+  word = timing(coach.verdict(game) else panic("the bar is solid"))
+  expect word.ends_with("early") == (early > 1) and word.ends_with("late") == (early < -1)
 }
 
 test "a crash names what was hit" {
