@@ -97,6 +97,22 @@ test "a game without a record makes nothing and prints nothing" {
   })
 }
 
+test "after Ctrl-Z and fg, or a stop from outside, a ball in the air waits for Space" {
+  is_by_key = each(true, false)
+  on_a_machine(() => {
+    game = start_game()
+    expect not press(game, " ").contains("Space to play")
+    if is_by_key { game.type_text("\x1a") } else { game.signal(:stop) }
+    wait(1s)
+    game.signal(:cont)
+    wait(100ms)
+    paused = screen(game)
+    wait(4s)
+    expect paused.contains("Space to play") and screen(game) == paused
+    expect press(game, " ").contains("swing ●")
+  })
+}
+
 type Goodbye = q | ctrl_c | sigterm | hangup | end_of_input
 
 test "a record in the rally that's still going is there next time, however the game ends" {

@@ -112,6 +112,31 @@ test "Space doesn't swing while the terminal is too small" {
   expect game.screen().contains("2 returns")
 }
 
+test "after the terminal was too small, a ball in the air waits for Space, which isn't a swing" {
+  var game = Game()
+  _ = game.press(" ")
+  game.wait(10)
+  game.session.resize((60, 24))
+  expect game.press(each("", "p", "pp")).contains("paused")
+  game.session.resize((80, 24))
+  expect game.screen().contains("Space to play")
+  game.wait(200)
+  expect game.app.rally.shot.flight.age == 10
+
+  expect not game.press(" ").contains("Space to play") and game.app.rally.swing_age is none
+  game.wait(10)
+  expect game.app.rally.shot.flight.age == 20
+}
+
+test "a resize that stays large enough doesn't pause" {
+  var game = Game()
+  _ = game.press(" ")
+  game.session.resize(each((100, 30), (64, 18)))
+  expect not game.screen().contains("Space to play")
+  game.wait(10)
+  expect game.app.rally.shot.flight.age == 10
+}
+
 // All of a rally that a key or a tick could change.
 fn in_play(game: Rally) -> (Shot, Int, Int, Stroke, Size?) {
   (game.shot, game.player_feet, game.player_goal, game.stroke, game.swing_age)
