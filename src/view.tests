@@ -757,6 +757,26 @@ type Input =
   | wait(u8)
   | resize(u8, u8)
 
+fn Game.send(edit self, input: Input) {
+  match input {
+    :left => @session.send_keys(left)
+    :right => @session.send_keys(right)
+    :up => @session.send_keys(up)
+    :down => @session.send_keys(down)
+    :a => @session.send_keys("a")
+    :d => @session.send_keys("d")
+    :space => @session.send_keys(" ")
+    :p => @session.send_keys("p")
+    :r => @session.send_keys("r")
+    :t => @session.send_keys("t")
+    :escape => @session.send_event(:key(:escape, :plain))
+    :wait(ticks) => for _ in 0..Int(ticks) { @app.tick() }
+    :resize(columns, rows) => @session.resize((Int(columns), Int(rows) / 4))
+  }
+
+  _ = @screen()
+}
+
 test "no keys or sizes break the screen" (inputs: List<Input>, has_played: Bool) {
   var game = Game()
   _ = game.press(" ")
@@ -764,27 +784,36 @@ test "no keys or sizes break the screen" (inputs: List<Input>, has_played: Bool)
     game.skip_until(Bot(meter), app => app.rally.returns.size == 3)
   }
 
-  for input in inputs.first_items(12) {
-    match input {
-      :left => game.session.send_keys(left)
-      :right => game.session.send_keys(right)
-      :up => game.session.send_keys(up)
-      :down => game.session.send_keys(down)
-      :a => game.session.send_keys("a")
-      :d => game.session.send_keys("d")
-      :space => game.session.send_keys(" ")
-      :p => game.session.send_keys("p")
-      :r => game.session.send_keys("r")
-      :t => game.session.send_keys("t")
-      :escape => game.session.send_event(:key(:escape, :plain))
-      :wait(ticks) => for _ in 0..Int(ticks) { game.app.tick() }
-      :resize(columns, rows) => game.session.resize((Int(columns), Int(rows) / 4))
-    }
-
-    _ = game.screen()
-  }
+  for input in inputs.first_items(12) { game.send(input) }
 
   game.session.resize((80, 24))
   text = game.screen()
   expect text.contains("record") or text.contains("Widest exchange")
+}
+
+// Each start is one of the things that can be on screen as the terminal shrinks.
+test "whatever is pressed while the terminal is too small, the ball waits for a key after that" (
+  before: List<Input>,
+  during: List<Input>,
+) {
+  var game = Game()
+  (keys, ticks) =
+    each((" ", 10), (" ", 400), ("t{down} ", 0), ("t{down}  ", 10), (" r", 0), (" t", 0))
+  _ = game.press(keys)
+  for _ in 0..ticks { game.app.tick() }
+  for input in before.first_items(3) { game.send(input) }
+  game.session.resize((80, 24))
+  _ = game.screen()
+  was = copy game.app
+
+  game.send(:resize(60, 96))
+  pressed = during.filter(input => input is not :resize(_, _) | :wait(_))
+  for input in pressed.first_items(4) { game.send(input) }
+  game.session.resize((80, 24))
+  game.wait(3)
+  expect game.app.rally.shot == was.rally.shot
+  if pressed.is_empty() {
+    is_flying = was.screen is :playing and not was.is_waiting and not was.rally.is_over()
+    expect game.app.screen == if is_flying { :help } else { was.screen }
+  }
 }
