@@ -27,6 +27,7 @@ None.
 11. The draft never pushes the ball harder than a fifth of the wind outdoors, and in calm air there's
     none.
 12. Being told that I was early or late always points me toward the solid part's middle.
+13. After any pause, a ball in the air waits for my key.
 
 ## Other rules
 ### Play
@@ -73,7 +74,10 @@ None.
 - For 0.8 s after a rally ends, Space does nothing, so that a late swing doesn't start the next.
 - The game stands still on the help, the record and the practice list, and while the terminal is too
   small. Then you can still pause or quit, but no key changes the rally.
-- Leaving the record or the list goes to the pause screen if a ball is in the air.
+- Leaving the record or the list goes to the pause screen if a ball is in the air. So does coming
+  back from a terminal that was too small, even if P was pressed meanwhile, or from Ctrl-Z or any
+  other stop. The record, the list, a waiting practice rally and a finished rally come back as they
+  were, unless P, R or T changed the screen meanwhile. A resize that stays large enough doesn't pause.
 
 ### The saved record
 - A missing file means no record. The first record makes the file, and its folders.

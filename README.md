@@ -78,6 +78,8 @@ that there are 50 of them in a second is only tested.
 12. Given the solid part, a shot is judged early only if the swing came before its middle, late only
     if it came after, and sweet only if it was a solid one. There's no judgment just when there's no solid
     part. That it's the solid part you saw, and the words on the screen, are only tested.
+13. Pausing leaves no ball flying, and changes no other screen, and nothing moves on the pause
+    screen. That a small terminal, Ctrl-Z or a stop from outside does pause is only tested.
 
 ## What's only tested
 - Rule 6: that your partner's return lands, from out to 110 m, and that out to 40 m you can get to

@@ -134,6 +134,16 @@ pub fn App.toggle_help(edit self) {
   @screen = if @screen is :help { :playing } else { :help }
 }
 
+// Goes to the pause screen if the game is running with a ball in the air.
+pub fn App.pause(edit self) {
+  claim @screen is not :playing or @is_waiting or @rally.is_over()
+  claim if (old @screen) is not :playing or @is_waiting or @rally.is_over() {
+    @screen == old @screen
+  }
+
+  if @screen is :playing { @screen = @screen_to_go_back_to() }
+}
+
 // Leaving the record or the list goes to the pause screen if a ball is in the air, so that it's no
 // surprise.
 fn App.screen_to_go_back_to(self) -> Screen {

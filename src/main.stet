@@ -4,6 +4,7 @@
 import cli
 import io
 import screen_io { ScreenIo }
+import sockets
 import tasks
 import terminal
 import extra/term_ui as ui
@@ -27,10 +28,14 @@ const time_to_stop = saver.time_to_try * 2 + 5s
 // Runs the view until it ends, and hands each new record to the saver.
 fn play(edit app: App) -> ui.Ending {
   options = ui.Options { uses_mouse: false, redraw_on: saver.changed }
-  ending = ui.run(edit app, options, (edit draft, edit provider) => with ui.View = edit provider {
-    saver.offer(draft.record)
-    if not draft.is_record_rally_on() { saver.catch_up() }
-    view.show(edit draft, is_unsaved: Saves.status() is :overdue)
+  ending = sockets.receive_signals([:cont], resumes => {
+    ui.run(edit app, options, (edit draft, edit provider) => with ui.View = edit provider {
+      // The view sees Ctrl-Z, but not a stop that comes from outside.
+      if resumes.next(wait: 0s) is not none { draft.pause() }
+      saver.offer(draft.record)
+      if not draft.is_record_rally_on() { saver.catch_up() }
+      view.show(edit draft, is_unsaved: Saves.status() is :overdue)
+    })
   })
 
   saver.offer(app.record)

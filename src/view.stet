@@ -29,12 +29,19 @@ const help = """
   Space to play, P to pause, R for the record, Q to quit
   """
 
-// This runs again after every key or timer, so the state changes only inside a handler.
+// This runs again after every key or timer, so the state changes only inside a handler. The
+// exception is pausing, which it does no harm to repeat.
 pub fn show(edit app: App, is_unsaved: Bool = false) {
   ui.with_size((columns, rows) => {
     has_room = columns >= least_columns and rows >= least_rows
-    ui.intercept_keys(event => event is :key(key, :plain) and press(edit app, key, has_room))
+    ui.intercept_keys(event => {
+      // The key is passed on, to suspend the program.
+      if event is :key(:char('z'), :ctrl) { app.pause() }
+      event is :key(key, :plain) and press(edit app, key, has_room)
+    })
+
     if not has_room {
+      app.pause()
       ui.text("The game is paused until the terminal is at least {least_columns} by {least_rows}.")
     } else {
       if app.screen is :playing and ui.every("tick", 1s / ball.ticks_per_second) { app.tick() }

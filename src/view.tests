@@ -92,7 +92,7 @@ test "nothing moves while the game is paused" {
 
 test "a terminal that's too small pauses the game, and can still quit" {
   var game = Game(each((63, 24), (80, 17)))
-  expect game.press("p").contains("paused") and game.app.screen is :playing
+  expect game.press("p").contains("paused") and game.app.screen is :help
   game.wait(10)
   _ = game.press("q")
   expect game.app.rally.shot.flight.age == 0 and game.session.has_quit()
@@ -106,6 +106,7 @@ test "Space doesn't swing while the terminal is too small" {
   expect game.screen().contains("paused") and game.press(" ").contains("paused")
 
   game.session.resize((80, 24))
+  _ = game.press(" ")
   while not game.screen().contains("██●██") { game.wait(1) }
   _ = game.press(" ")
   while not game.app.rally.is_over() { game.wait(1) }
