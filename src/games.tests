@@ -7,6 +7,7 @@ import server/scenarios {
 import ./bot { Bot }
 import ./coach
 import ./court { cm, meter }
+import ./flight { a_tick_later }
 import ./main
 import ./rally { Move, Rally }
 import ./record { Record }
@@ -115,6 +116,18 @@ test "after Ctrl-Z and fg, or a stop from outside, a ball in the air waits for S
 
 type Goodbye = q | ctrl_c | sigterm | hangup | end_of_input
 
+fn leave(game: HostProcess, goodbye: Goodbye) {
+  match goodbye {
+    :q => game.type_text("q")
+    :ctrl_c => game.type_text("\x03")
+    :sigterm => game.signal(:term)
+    :hangup => game.signal(:hup)
+    :end_of_input => game.close_input()
+  }
+
+  expect game.wait_for_exit(1s) is some(code) and (code == 0) == (goodbye is :q)
+}
+
 test "a record in the rally that's still going is there next time, however the game ends" {
   goodbye = each(Goodbye.all)
   on_a_machine(() => {
@@ -122,15 +135,7 @@ test "a record in the rally that's still going is there next time, however the g
     played = play(game, 1)
     shown = press(game, "r")
     _ = press(game, "r")
-    match goodbye {
-      :q => game.type_text("q")
-      :ctrl_c => game.type_text("\x03")
-      :sigterm => game.signal(:term)
-      :hangup => game.signal(:hup)
-      :end_of_input => game.close_input()
-    }
-
-    expect game.wait_for_exit(1s) is some(code) and (code == 0) == (goodbye is :q)
+    leave(game, goodbye)
     expect screen(game).trim() == "Your widest exchange was 4.8 m."
     expect saved_record() == played
 
@@ -138,6 +143,65 @@ test "a record in the rally that's still going is there next time, however the g
     expect screen(next).contains("record 4.8 m") and not screen(next).contains("★")
     expect press(next, "r") == shown and shown.contains("Return 2 of 2: partner")
     expect quit(next) == 0 and screen(next).trim() == "Your widest exchange was 4.8 m."
+  })
+}
+
+// Presses Space, returns the feed without moving, and stops just as the partner's return has
+// bounced, or just before. Returns that rally.
+fn play_to_bounce(game: HostProcess, has_bounced: Bool = true, start: Rally = Rally(1)) -> Rally {
+  var mirror = copy start, player = Bot(0)
+  game.type_text(" ")
+  wait(10ms)
+  loop {
+    ahead = if has_bounced { copy mirror.shot.flight } else { a_tick_later(mirror.shot.flight) }
+    if mirror.returns.size == 1 and ahead.is_playable() { return mirror }
+    expect not mirror.is_over()
+    if player.next_move(mirror) is some(move) and move is not :step_back | :step_in {
+      game.type_text(key_for(move))
+      mirror.make_move(move)
+    }
+
+    wait(20ms)
+    mirror.tick()
+  }
+}
+
+test "a return that has bounced counts, however the game ends, and one that hasn't doesn't" {
+  (goodbye, has_bounced) = (each(Goodbye.all), each(true, false))
+  on_a_machine(() => {
+    game = start_game()
+    played = play_to_bounce(game, has_bounced)
+    leave(game, goodbye)
+    if has_bounced {
+      expect screen(game).trim() == "Your widest exchange was 4.8 m."
+      expect saved_record().shots == played.returns + [played.shot]
+      expect screen(start_game()).contains("record 4.8 m")
+    } else {
+      expect screen(game).trim() == "" and not main_host().edit_disk(disk => disk.is_folder("a"))
+    }
+  })
+}
+
+test "a return that has bounced counts as another rally is chosen, but not at a pause" {
+  on_a_machine(() => {
+    game = start_game()
+    _ = play_to_bounce(game)
+    expect press(game, "p").contains("record 0.0 m") and press(game, "r").contains("No record yet")
+    expect press(game, "t ").contains("0 returns   record 4.8 m   wind")
+    game.signal(:kill)
+    expect saved_record().distance == 480 * cm
+  })
+}
+
+test "a return that has bounced in practice leaves the record as it was" {
+  before = record_bytes.encode(bot.record_of(1))
+  on_a_machine(() => {
+    write_file("a/b/mine", before)
+    game = start_game()
+    _ = press(game, "t\x1b[B ")
+    expect play_to_bounce(game, start: Rally(2, 5 * meter)).shot.gap() > 8 * meter
+    expect quit(game) == 0 and screen(game).trim() == "Your widest exchange was 4.8 m."
+    expect read_file_bytes("a/b/mine") == before
   })
 }
 
