@@ -1,5 +1,8 @@
 import ./bot { Bot }
+import ./coach
 import ./court { Side, meter }
+import ./record { Shot }
+import ./record_bytes
 
 fn started(seed: Int = 1) -> App {
   var app = App(seed)
@@ -101,6 +104,73 @@ test "over several rallies, the record is the widest exchange that an onlooker s
     expect app.record.distance == best and app.rally.returns.size == gaps.size
     app.start_again()
   }
+}
+
+// How often a shot would bounce on the table from now on, if nobody played it.
+fn bounces_to_come(shot: Shot) -> Int {
+  var ball = shot.flight.ball, count = 0
+  loop {
+    touch = ball.advance(shot.flight.air) else continue
+    if touch is :crash(_) { return count }
+    count += 1
+    if count == 2 { return count }
+  }
+}
+
+// Checks the record of a player who leaves this real rally now, for another or for practice.
+fn App.expect_fair_leaving(self) {
+  shot = @rally.shot
+  var played = copy @rally.returns
+  has_landed = shot.flight.bounces == [shot.flight.hitter.other()]
+  if not @rally.is_feed and not @rally.is_over() and has_landed and bounces_to_come(shot) == 0 {
+    played.push(shot)
+  }
+
+  width = widest(played.map(one => one.gap()))
+  for mode in [Mode.real, Mode.practice(10)] {
+    var left = copy self
+    left.start(mode)
+    expect left.record.distance == width and left.record_to_beat == width
+    expect left.record.shots == if width > @record.distance { played } else { copy @record.shots }
+    expect width == 0 or record_bytes.decode(record_bytes.encode(left.record)) == left.record
+  }
+}
+
+test "whenever a rally is left, the record has each good return that has bounced, and no other" (
+  seed: u8,
+) {
+  var app = started(seed), player = Bot(2 * meter, 3.0, seed)
+  for tick in 0..700 {
+    app.play_tick(edit player)
+    if (tick + seed) % 25 == 0 { app.expect_fair_leaving() }
+  }
+}
+
+test "leaving doesn't count a return that would bounce on the table again" {
+  var app = started(), player = Bot(meter), doubles = 0
+  while not (app.rally.returns.size == 1 and coach.approach(app.rally)?.ticks == 7) {
+    app.play_tick(edit player)
+  }
+
+  for _ in 0..11 {
+    app.make_move(:more_lift)
+    app.make_move(:less_spin)
+  }
+
+  for _ in -7..=7 {
+    var swung = copy app
+    swung.act()
+    while not (swung.rally.is_over()
+        or swung.rally.returns.size == 2 and swung.rally.shot.flight.is_playable()) {
+      swung.tick()
+    }
+
+    if not swung.rally.is_over() and bounces_to_come(swung.rally.shot) > 0 { doubles += 1 }
+    swung.expect_fair_leaving()
+    app.tick()
+  }
+
+  expect doubles > 0
 }
 
 test "a practice rally waits for Space, which isn't a swing, and only the stroke can be set" {
