@@ -28,6 +28,7 @@ None.
     none.
 12. Being told that I was early or late always points me toward the solid part's middle.
 13. After any pause, a ball in the air waits for my key.
+14. Leaving a rally never costs me a good return that has bounced.
 
 ## Other rules
 ### Play
@@ -37,6 +38,9 @@ None.
   returns in a row, one by each, and is as wide as the smaller of its two gaps.
 - A return that bounces once counts even if it isn't played, as when it beats the partner or goes on
   to hit a rafter.
+- On leaving a rally, a return by either friend that has had its bounce counts, unless it would
+  bounce on the table again if nobody played it. The record shows its arc as far as it had flown.
+  Leaving is Q, Ctrl-C, SIGTERM, a closed terminal or choosing a rally from the list. Pausing isn't.
 - Reach is checked once a tick, so a fast ball can slip through it. Someone on the ▲ or the △ always
   meets the ball.
 - The pace of a shot is chosen for the player, to reach the far half in still air.

@@ -44,7 +44,7 @@ out a crash or a hang, and arithmetic overflow is checked at run time. The game 
 that there are 50 of them in a second is only tested.
 
 1. A shot is counted as a return exactly when it has had one bounce, on the far half, by the end of
-   its flight (the opening feed never is). Nobody hits a ball before that bounce, or after a second.
+   its flight (the opening feed never is), or else as item 14 says. Nobody hits a ball before that bounce, or after a second.
    A bounce is on the table's surface, and nothing else turns a ball in flight upward.
 2. The record is a distance that both of you returned from, in two good shots in a row, measured
    from where you stood as each was hit.
@@ -80,6 +80,10 @@ that there are 50 of them in a second is only tested.
     part. That it's the solid part you saw, and the words on the screen, are only tested.
 13. Pausing leaves no ball flying, and changes no other screen, and nothing moves on the pause
     screen. That a small terminal, Ctrl-Z or a stop from outside does pause is only tested.
+14. Leaving a rally keeps all its returns, and adds only a ball that has had its one bounce, on the
+    far half, and isn't the feed. After another rally is chosen, the record is at least as wide as
+    the exchange that those end with. That the ball is added just when it wouldn't bounce again, and
+    that quitting does the same, are only tested.
 
 ## What's only tested
 - Rule 6: that your partner's return lands, from out to 110 m, and that out to 40 m you can get to

@@ -28,7 +28,14 @@ pub type App {
 }
   claim if @screen is :record(shown) { shown == 0 or shown < @record.shots.size }
   claim every method { @record.distance >= old @record.distance }
-  claim every method except [tick] { @record == old @record }
+  claim every method except [tick, leave, start, act] { @record == old @record }
+
+  // Leaving a rally changes the record only for a wider exchange, with that rally's own shots.
+  claim every method except [tick] {
+    @record == old @record
+      or (@record.distance > old @record.distance
+        and @record.shots == (old @rally).returns_on_leaving())
+  }
 
   // Nothing that's done in practice changes the record.
   claim every method {
@@ -106,6 +113,17 @@ pub fn App.act(edit self) {
   }
 }
 
+// Call this as the rally is left, for another or for good. A pause isn't leaving.
+pub fn App.leave(edit self) {
+  claim if @mode is :real {
+    not record.both_returned_from(@rally.returns_on_leaving(), @record.distance + 1)
+  }
+
+  // The record's screen may be on a shot that a new record doesn't have.
+  @screen = @screen_to_go_back_to()
+  if @mode is :real { @record.consider(@rally.returns_on_leaving()) }
+}
+
 // Leaves the present rally for a new one.
 pub fn App.start(edit self, mode: Mode) {
   // A real rally owes nothing to practice, so no record starts from far out.
@@ -116,6 +134,12 @@ pub fn App.start(edit self, mode: Mode) {
       and @rally.stroke == Stroke { lift: 5, spin: 0 }
   }
 
+  // The rally that's left keeps its last exchange.
+  claim if (old @mode) is :real {
+    not record.both_returned_from((old @rally).returns_on_leaving(), @record.distance + 1)
+  }
+
+  @leave()
   if @mode is :practice(_) { @practice_stroke = @rally.stroke }
   @seed = @seed +% 1
   match mode {

@@ -80,7 +80,7 @@ pub fn preview(game: Rally, chosen: Stroke) -> Preview? {
     none
   }
 
-  Preview { safe, timing, stand: athlete.best_stand(flight), flight: finished(flight), hazard }
+  Preview { safe, timing, stand: athlete.best_stand(flight), flight: flight.played_out(), hazard }
 }
 
 // The meter's solid part, from late to early.
@@ -122,19 +122,11 @@ fn judge(swing: Timing, safe: [Timing]) -> Verdict? {
 
 fn hazard_beside(safe: [Timing], chosen: Stroke, from: Point, wind: Wind) -> Obstacle? {
   for outside in [Int(try safe.first()) - 1, Int(try safe.last()) + 1] {
-    flight = finished(chosen.hit_by_player(from, Timing.of(outside) else continue, wind))
+    flight = chosen.hit_by_player(from, Timing.of(outside) else continue, wind).played_out()
     if flight.ending is some(:crashed(obstacle)) and obstacle is :net | :rafter | :wall {
       return obstacle
     }
   }
 
   none
-}
-
-fn finished(start: Flight) -> Flight {
-  claim result.launch == start.launch and result.air == start.air and result.ending is not none
-
-  var flight = start
-  while flight.ending is none { flight.advance() }
-  flight
 }

@@ -103,6 +103,15 @@ pub fn Flight.is_playable(self) -> Bool {
   @ending is none and @is_good()
 }
 
+// The whole flight, as it would go if nobody played the ball.
+pub fn Flight.played_out(self) -> Flight {
+  claim result.launch == @launch and result.air == @air and result.ending is not none
+
+  var flight = copy self
+  while flight.ending is none { flight.advance() }
+  flight
+}
+
 // Replays the flight so far, and returns where the ball was at its launch and after each tick.
 pub fn Flight.arc(self) -> List<Point> {
   claim result.size == @age + 1

@@ -149,7 +149,7 @@ test "a record in the rally that's still going is there next time, however the g
 // Presses Space, returns the feed without moving, and stops just as the partner's return has
 // bounced, or just before. Returns that rally.
 fn play_to_bounce(game: HostProcess, has_bounced: Bool = true, start: Rally = Rally(1)) -> Rally {
-  var mirror = copy start, player = Bot(0)
+  var mirror = copy start, player = Bot(meter)
   game.type_text(" ")
   wait(10ms)
   loop {

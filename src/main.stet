@@ -38,6 +38,7 @@ fn play(edit app: App) -> ui.Ending {
     })
   })
 
+  app.leave()
   saver.offer(app.record)
   ending
 }

@@ -84,6 +84,17 @@ pub fn Rally.is_over(self) -> Bool { @shot.flight.ending is not none }
 
 pub fn Rally.gap(self) -> Int { @player_feet + @partner_feet }
 
+// The returns that count if the rally is left now. A ball in the air is one of them, as far as it
+// has flown, if it has had its bounce and wouldn't have another.
+pub fn Rally.returns_on_leaving(self) -> List<Shot> {
+  // It loses none, and adds only a ball that has had its one bounce, on the far half.
+  claim result == @returns
+    or (result == @returns + [@shot] and not @is_feed and @shot.flight.is_playable())
+
+  is_good = @shot.flight.is_playable() and @shot.flight.played_out().is_good()
+  if is_good and not @is_feed { @returns + [@shot] } else { @returns }
+}
+
 pub fn Rally.make_move(edit self, move: Move) {
   match move {
     :step_back => @step_back()
