@@ -194,6 +194,28 @@ test "a swing while the marker is on the solid bar makes a return, and a record 
   expect game.screen().contains("2 returns   record 4.8 m ★")
 }
 
+// Presses Space this many ticks before the middle of the feed's bar, for each of these in turn, and
+// returns the rally's last words, or none if the ball was returned.
+fn words_after_presses(leads: [Int]) -> Text? {
+  var game = Game()
+  _ = game.press(" ")
+  while game.app.rally.is_feed and not game.app.rally.is_over() {
+    if coach.approach(game.app.rally) is some(meeting) and leads.has(meeting.ticks) {
+      _ = game.press(" ")
+    }
+
+    game.app.tick()
+  }
+
+  if game.app.rally.is_over() { game.commentary() } else { none }
+}
+
+test "a player who swung too soon is told so, and not to swing on the solid bar" {
+  expect words_after_presses([15, 0]) == "Too early! Wait for the solid bar before you swing."
+  expect words_after_presses([24, 0]) is none
+  expect words_after_presses([]) == "You missed. Swing as the marker crosses the solid bar."
+}
+
 // Plays until the friends are far apart in this wind, or else both still in the hall, with the
 // player waiting for a distant ball.
 fn Game.in_wind(wind: Int, is_indoors: Bool = false) -> Game {
