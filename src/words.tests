@@ -1,3 +1,4 @@
+import random
 import ./athlete
 import ./bot { Bot }
 import ./rally { Move }
@@ -217,4 +218,56 @@ test "a player who misses is sent toward the ▲, whether they stood still or we
   }
 
   expect said.size == 2
+}
+
+// Presses keys at random from the player's own shot on, and checks the words if the ball that comes
+// back is missed. The onlooker sees only the ball, the player's feet and the start of each swing.
+fn expect_fair_miss(start: Rally, edit rng: random.Rng) -> Text? {
+  var game = copy start, ticks = 0, first_swing: Int? = none
+  var was_in_reach = false, was_too_soon = false
+  move = if rng.below(2) == 0 { Move.step_in } else { Move.step_back }
+  odds_of_step = rng.between(5, 200)
+  while not game.is_over() {
+    is_coming = game.shot.flight.hitter is :partner
+    if rng.below(odds_of_step) == 0 { game.make_move(move) }
+    if rng.below(120) == 0 {
+      if is_coming and game.swing_age is none and first_swing is none { first_swing = ticks }
+      game.swing()
+    }
+
+    game.tick()
+    flight = game.shot.flight
+    if is_coming and flight.hitter is :player { return none }
+    if is_coming
+        and flight.is_playable()
+        and athlete.can_reach(:player, game.player_feet, flight.ball.at) {
+      was_in_reach = true
+      if first_swing is some(began) and ticks - began >= 15 { was_too_soon = true }
+    }
+
+    ticks += 1
+  }
+
+  said = ending(game) else panic("the rally is over")
+  expect (said == "Too early! Wait for the solid bar before you swing.") == was_too_soon
+  if was_in_reach and not was_too_soon and game.shot.flight.ending == :crashed(:ground) {
+    expect said == "You missed. Swing as the marker crosses the solid bar."
+  }
+
+  said
+}
+
+test "a miss is too early just when the ball came within reach after a swing at it was over" {
+  var rng = random.new(1), said = Set<Text>()
+  for feet in [3, 6, 14, 30] {
+    var start = coaxed_to(feet * meter), player = Bot(0)
+    while start.shot.flight.hitter is :partner { player.play_tick(edit start) }
+    for _ in 0..200 {
+      if expect_fair_miss(start, edit rng) is some(text) { said.add(text) }
+    }
+  }
+
+  for opening in ["Too early!", "You missed.", "It went over", "It dropped"] {
+    expect said.any(text => text.starts_with(opening))
+  }
 }
