@@ -74,6 +74,9 @@ None.
 - The player runs at 3 m a second. The partner watches a shot for 0.3 s, and then runs at 0.75.
 - A missed ball is called too deep if it was behind its receiver as it dropped to the waist, and too
   short if it was still in front, wherever it then lands.
+- A missed ball is "Too early!" if it came within reach after a swing at it was over, whatever the
+  ball then hits, and even if the meter had no solid part. A swing is at a ball if it starts after the
+  partner's hit, and is over once it can no longer meet it, which is after 0.3 s.
 - A tie leaves the earlier record. Distances are shown rounded down to 0.1 m.
 - For 0.8 s after a rally ends, Space does nothing, so that a late swing doesn't start the next.
 - The game stands still on the help, the record and the practice list, and while the terminal is too

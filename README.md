@@ -22,6 +22,8 @@ The dotted arc is the shot you've chosen, and the △ is where it would send you
 manage a meter or two. Ask for more and they block it back short, or miss it. They send you as far
 back as they are, and you need that room, since a shot carries further from further back.
 
+After you swing, you can't swing again for 0.44 s, so one that's much too early can cost you the ball.
+
 The top line shows the wind outdoors, with an arrow for each meter a second. In the hall it's only a
 draft, a fifth as strong, so you can learn to read it there. The meter and the marks allow for it.
 
@@ -97,7 +99,8 @@ that there are 50 of them in a second is only tested.
   is in its way.
 - All of the screen and the keys. The record's arcs, the meter, the dotted arc and the marks on the
   ground are read back from the screen, and compared with what the ball really does.
-- The advice after a miss: that it points toward the place to meet the ball.
+- The advice after a miss: that it points toward the place to meet the ball, and when it says "Too
+  early!"
 
 ## The code
 In src/, `court`, `ball`, `flight` and `stroke` are the physics, and `athlete`, `partner`, `rally`

@@ -38,8 +38,10 @@ pub type Rally {
   pub readonly timing: Timing? = none,       // of the player's last hit
   pub readonly was_stretched: Bool = false,  // at the partner's last hit
   pub readonly was_in_reach: Bool = false,   // whether the player could have hit this ball
+  pub readonly was_too_early: Bool = false,  // whether they'd already spent a swing on it by then
   pub readonly is_deep: Bool = false,        // whether it got behind its receiver above the waist
   pub readonly wind: Wind = 0,
+  has_swung: Bool = false,  // since the last hit
   gusts: random.Rng,
 }
   // Only a shot with exactly one bounce, on the far half, is counted.
@@ -123,7 +125,7 @@ pub fn Rally.change_spin(edit self, by: Int) {
 }
 
 pub fn Rally.swing(edit self) {
-  if @swing_age is none { @swing_age = 0 }
+  if @swing_age is none { (@swing_age, @has_swung) = (0, true) }
 }
 
 pub fn Rally.tick(edit self) {
@@ -222,7 +224,8 @@ fn Rally.play(edit self) {
 }
 
 fn Rally.player_hits(edit self) {
-  @was_in_reach = true
+  // If the swing can still meet the ball, the hit clears these again.
+  (@was_in_reach, @was_too_early) = (true, @has_swung)
   age = @swing_age else return
   timing = Timing.of(age - sweet_tick) else return
   @timing = timing
@@ -241,7 +244,7 @@ fn Rally.partner_hits(edit self) {
 fn Rally.hit(edit self, chosen: Stroke, take flight: Flight) {
   @count_return()
   @shot = Shot { flight, stroke: chosen, player_feet: @player_feet, partner_feet: @partner_feet }
-  (@is_feed, @was_in_reach) = (false, false)
+  (@is_feed, @was_in_reach, @was_too_early, @has_swung) = (false, false, false, false)
 }
 
 fn Rally.count_return(edit self) {

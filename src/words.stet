@@ -62,6 +62,7 @@ pub fn outlook(shot: Preview, partner_feet: Int) -> Text {
 pub fn ending(game: Rally) -> Text? {
   flight = game.shot.flight
   cause = try flight.ending
+  if game.was_too_early { return "Too early! Wait for the solid bar before you swing." }
   if flight.is_good() and cause is :crashed(:ground) { return unreturned(game) }
   if flight.hitter is :partner { return "Your partner's shot {fault(cause)}." }
   if coach.verdict(game) is some(verdict) and verdict is not :sweet {
