@@ -250,6 +250,28 @@ test "a file that isn't a record is named, and left as it was" {
   })
 }
 
+test "a path with .. after a missing folder is refused at the start, until that folder is made" {
+  (arguments, settings, path) = each(
+    ("--record n/../r", List<Text>(), "n/../r"),
+    ("", ["XDG_DATA_HOME=n/../data"], "n/../data/longest-rally/record"),
+    ("", ["LOCALAPPDATA=n/.."], "n/../longest-rally/record"),
+    ("", ["HOME=n/../ann"], "n/../ann/.local/share/longest-rally/record"),
+  )
+
+  scenarios.run(main_in_known_wind, autostart: false, settings: settings, () => {
+    refused = start_command(arguments, has_terminal: true)
+    expect refused.wait_for_exit(1s) == 1
+    said = refused.terminal_output() + refused.stderr()
+    expect said.contains(path) and said.contains("missing") and not said.contains("Space to play")
+    expect main_host().edit_disk(disk => disk.files.is_empty() and not disk.is_folder("n"))
+
+    write_file("n/other", "")
+    game = start_game(arguments)
+    played = play(game, 1)
+    expect quit(game) == 0 and saved_record(path.trim_prefix("n/../")) == played
+  })
+}
+
 // Lets the ball go by, and returns as soon as the screen shows that the rally is over.
 fn wait_for_miss(game: HostProcess) {
   for _ in 0..1000 {
