@@ -99,6 +99,8 @@ None.
   game doesn't show the other's record until it's started again.
 - If the file can't be used at the start, the game names it on standard error and exits with 1. It
   also exits with 1 if there's neither a home folder nor `--record`.
+- A path with `..` after a missing folder can't be used, whether it's from `--record` or the
+  environment. The game says that the folder is missing, and makes nothing.
 - If saving fails, play goes on, and the screen says "Record not saved" until a later try works.
   There's one every second, and each may take 10 s. Quitting tries again. If that fails, it prints
   why, and Q exits with 1.

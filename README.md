@@ -93,6 +93,7 @@ that there are 50 of them in a second is only tested.
   edge, and random ones inside it.
 - Rule 8, on a simulated disk that fills, fails, stalls and loses power, with games that are killed
   or share a file. So is when the record is saved, and that play doesn't wait for the disk.
+- That a path with `..` after a missing folder is refused at the start, and that others aren't.
 - Rule 9, at each of the 15 distances.
 - That a record from before the draft opens with the arcs that were played, on two saved samples.
 - The physics: how lift, spin, timing and wind shape a shot, and that a ball flies on when nothing

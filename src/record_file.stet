@@ -10,6 +10,7 @@ pub data RecordFile { path: Path, folder: Path }
 pub table Refusal | message: LogLine {
   not_a_record    | "it isn't a whole record, so it's been left as it is"
   wont_read_back  | "this record wouldn't read back as it was played"
+  missing_folder  | "a folder before its .. is missing"
 }
 
 pub data Refused { path: Text, reason: Refusal }
@@ -40,8 +41,24 @@ pub fn RecordFile.load(self) -> Record {
     fail io.error(@path, :not_file)
   }
 
-  contents = io.read(@path) catch io.Error { reason: :missing, .. } { return Record.new() }
+  contents = io.read(@path) catch io.Error { reason: :missing, .. } {
+    if @is_dead_end() {
+      fail Refused { path: @path.display(), reason: :missing_folder }
+    }
+
+    return Record.new()
+  }
+
   decode(contents) else fail Refused { path: @path.display(), reason: :not_a_record }
+}
+
+// Whether `..` follows a missing folder, which no save would make. The limits don't let the game
+// look at that folder, so this has `is_within` work out where the whole path leads. If it leads
+// nowhere, that fails with `invalid`, or the limits deny it first.
+fn RecordFile.is_dead_end(self) -> Bool {
+  if not @path.display().split('/').has("..") { return false }
+  _ = io.is_within(@path, @path) catch io.Error { reason: :invalid | :denied, .. } { return true }
+  false
 }
 
 // Saves the record, unless the file has one as wide. Games take turns, and replace the file whole.
