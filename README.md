@@ -23,6 +23,7 @@ manage a meter or two. Ask for more and they block it back short, or miss it. Th
 back as they are, and you need that room, since a shot carries further from further back.
 
 After you swing, you can't swing again for 0.44 s, so one that's much too early can cost you the ball.
+From about 200 m apart, a ball may have no answer: no stroke of yours sends it back to your partner.
 
 The top line shows the wind outdoors, with an arrow for each meter a second. In the hall it's only a
 draft, a fifth as strong, so you can learn to read it there. The meter and the marks allow for it.
@@ -39,6 +40,7 @@ It's saved as you play, with all its shots and arcs, in the first of these whose
 
 `tmp/main --record FILE` keeps it in FILE instead. Games can share a file, and the wider record stays.
 A file that isn't a whole record is never overwritten, so to start afresh, move it or remove it.
+If the record's file is a link to another folder, you have to name it with `--record`.
 
 ## What's proved
 Each item says how much is proved of the rule with the same number in NOTES.md. The proofs don't rule
