@@ -22,7 +22,7 @@ The dotted arc is the shot you've chosen, and the △ is where it would send you
 manage a meter or two. Ask for more and they block it back short, or miss it. They send you as far
 back as they are, and you need that room, since a shot carries further from further back.
 
-After you swing, you can't swing again for 0.44 s, so one that's much too early can cost you the ball.
+After you swing, you can't swing again for 0.44 s, so a swing that's far too early can cost the ball.
 From about 200 m apart, a ball may have no answer: no stroke of yours sends it back to your partner.
 
 The top line shows the wind outdoors, with an arrow for each meter a second. In the hall it's only a
@@ -48,8 +48,9 @@ out a crash or a hang, and arithmetic overflow is checked at run time. The game 
 that there are 50 of them in a second is only tested.
 
 1. A shot is counted as a return exactly when it has had one bounce, on the far half, by the end of
-   its flight (the opening feed never is), or else as item 14 says. Nobody hits a ball before that bounce, or after a second.
-   A bounce is on the table's surface, and nothing else turns a ball in flight upward.
+   its flight (the opening feed never is), or as its rally is left (item 14). Nobody hits a ball
+   before that bounce, or after a second. A bounce is on the table's surface, and nothing else turns
+   a ball in flight upward.
 2. The record is a distance that both of you returned from, in two good shots in a row, measured
    from where you stood as each was hit.
 3. The record never shrinks while the game runs, and no exchange anywhere in the current real rally
@@ -80,8 +81,9 @@ that there are 50 of them in a second is only tested.
     what it does outdoors, and calm air doesn't change it. The exception is a record from before the
     draft, which is replayed without one. The tick of a bounce is only tested.
 12. Given the solid part, a shot is judged early only if the swing came before its middle, late only
-    if it came after, and sweet only if it was a solid one. There's no judgment just when there's no solid
-    part. That it's the solid part you saw, and the words on the screen, are only tested.
+    if it came after, and sweet only if it was a solid one. It goes unjudged just when there's no
+    solid part. That it's the solid part you saw, the line between "A little" and "Very", and the
+    words on the screen are only tested.
 13. Pausing leaves no ball flying, and changes no other screen, and nothing moves on the pause
     screen. That a small terminal, Ctrl-Z or a stop from outside does pause is only tested.
 14. Leaving a rally keeps all its returns, and adds only a ball that has had its one bounce, on the
