@@ -2,6 +2,7 @@
 import random
 import ./coach
 import ./court { cm, meter }
+import ./driver { Driven }
 import ./rally { Move, Rally }
 import ./record { Record }
 import ./stroke { Stroke }
@@ -47,19 +48,13 @@ fn Bot.choose(edit self, game: Rally) {
   }
 }
 
-pub fn Bot.play_tick(edit self, edit game: Rally) {
-  if @next_move(game) is some(move) { game.make_move(move) }
-  game.tick()
-}
-
 // Plays a real rally until its record is at least this wide. Each seed has its own wind.
 pub fn record_of(distance: Int, seed: Int = 1) -> Record {
-  var game = Rally(seed), player = Bot(meter), record = Record.new()
-  while record.distance < distance {
-    if game.is_over() { panic("the rally ended") }
-    player.play_tick(edit game)
-    record.consider(game.returns)
-  }
+  var game = Rally(seed), record = Record.new()
+  game.play_until(Bot(meter), now => {
+    record.consider(now.returns)
+    record.distance >= distance
+  })
 
   record
 }

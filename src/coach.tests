@@ -1,22 +1,14 @@
 import ./bot { Bot }
 import ./court { cm, meter }
+import ./driver { Driven }
 import ./rally { Move }
-
-fn play_until(edit game: Rally, edit player: Bot, is_done: fn(Rally) -> Bool) {
-  while not is_done(game) {
-    if game.is_over() { panic("the rally ended") }
-    player.play_tick(edit game)
-  }
-}
 
 test "a swing at the advised moment flies as the preview showed" {
   var game = Rally(1)
-  game.change_spin(each(0, 3))
+  chosen = Stroke { lift: 5, spin: each(0, 3) }
   if each(false, true) { game.step_in() }
-  shown = preview(game, game.stroke) else panic("there's no preview")
-  while approach(game) is some(meeting) and meeting.ticks > shown.timing { game.tick() }
-  game.swing()
-  while game.shot.flight.hitter is :partner and not game.is_over() { game.tick() }
+  shown = preview(game, chosen) else panic("there's no preview")
+  game.hit_with(chosen, shown.timing)
   expect game.timing == shown.timing and game.shot.flight.launch == shown.flight.launch
   expect stand(game) is none and preview(game, game.stroke) is none
 }
@@ -26,20 +18,11 @@ test "in any wind, indoors or out, every point of the preview is where the shot 
   lift: stroke.Lift,
   spin: ball.Spin,
 ) {
-  var game = Rally(seed), player = Bot(120 * cm)
+  var game = Rally(seed)
   returns = 1 + 2 * (Int(seed) % 16)
-  while not (game.returns.size == returns and approach(game)?.ticks == 10) {
-    expect not game.is_over()
-    player.play_tick(edit game)
-  }
-
-  game.change_lift(lift - game.stroke.lift)
-  game.change_spin(spin - game.stroke.spin)
-  shown = preview(game, game.stroke) else panic("there's no preview")
-  while approach(game) is some(meeting) and meeting.ticks > shown.timing { game.tick() }
-  game.swing()
-  while game.shot.flight.hitter is :partner and not game.is_over() { game.tick() }
-  expect game.shot.flight.hitter is :player
+  game.play_until(Bot(120 * cm), now => now.returns.size == returns and approach(now)?.ticks == 10)
+  shown = preview(game, Stroke { lift, spin }) else panic("there's no preview")
+  game.hit_with(Stroke { lift, spin }, shown.timing)
   arc = shown.flight.arc()
   while game.shot.flight.hitter is :player and not game.is_over() {
     expect game.shot.flight.ball.at == arc[game.shot.flight.age]
@@ -52,7 +35,7 @@ test "in any wind, indoors or out, every point of the preview is where the shot 
 test "the advice allows for a player who is still running as the ball arrives" {
   var waiting = Rally(1), player = Bot(meter)
   returns = each(0, 3, 11)
-  play_until(edit waiting, edit player, now => now.returns.size == returns)
+  waiting.play_until(player, now => now.returns.size == returns)
   while not waiting.was_in_reach {
     for move in [Move.step_back, Move.step_in] {
       var game = copy waiting
@@ -71,21 +54,21 @@ test "the advice allows for a player who is still running as the ball arrives" {
 }
 
 test "a step at a time takes the partner out of the hall and across the lot" {
-  var game = Rally(each(0..8)), player = Bot(120 * cm)
-  play_until(edit game, edit player, now => now.partner_feet > 30 * meter)
+  var game = Rally(each(0..8))
+  game.play_until(Bot(120 * cm), now => now.partner_feet > 30 * meter)
   expect game.player_feet > 25 * meter
 }
 
 test "short returns bring both friends back in" {
-  var game = Rally(1), coaxer = Bot(120 * cm), dropper = Bot(-150 * cm)
-  play_until(edit game, edit coaxer, now => now.partner_feet > 15 * meter)
-  play_until(edit game, edit dropper, now => now.gap() < 10 * meter)
+  var game = Rally(1)
+  game.play_until(Bot(120 * cm), now => now.partner_feet > 15 * meter)
+  game.play_until(Bot(-150 * cm), now => now.gap() < 10 * meter)
   expect game.partner_feet < court.front_door
 }
 
 test "asking for too much at once ends the rally indoors" {
   var game = Rally(1), player = Bot(6 * meter)
-  for _ in 0..20_000 { player.play_tick(edit game) }
+  for _ in 0..20_000 { game.play_tick(edit player) }
   expect game.is_over() and game.partner_feet < court.front_door
 }
 
@@ -106,7 +89,7 @@ fn expect_friendly_returns(seed: u8, strays: [(u8, Move)]) {
   for (pause, move) in strays {
     game.make_move(move)
     for _ in 0..Int(pause) * 2 {
-      player.play_tick(edit game)
+      game.play_tick(edit player)
       flight = game.shot.flight
       if flight.hitter is :partner and flight.age == 0 { expect bot.can_get_to(game) }
     }

@@ -1,6 +1,7 @@
 import ./bot
 import ./coach
 import ./court { cm }
+import ./driver { Driven }
 import ./rally { Rally }
 import ./stroke { Stroke }
 
@@ -25,12 +26,9 @@ test "the list goes up to the first distance that's wider than the record, or 80
 fn keeps_it_going(start: Rally, stroke: Stroke) -> Bool {
   var game = copy start
   shot = coach.preview(game, stroke) else return false
-  if shot.stand is none { return false }
-  game.change_lift(stroke.lift - game.stroke.lift)
-  game.change_spin(stroke.spin - game.stroke.spin)
-  for _ in 0..(coach.approach(game) else return false).ticks - shot.timing { game.tick() }
-  game.swing()
-  while game.returns.is_empty() and not game.is_over() { game.tick() }
+  if shot.stand is none or coach.approach(game) is none { return false }
+  game.hit_with(stroke, shot.timing)
+  game.finish_shot()
   not game.is_over() and bot.can_get_to(game)
 }
 
@@ -42,7 +40,7 @@ test "at every distance the feed lands, the player gets to it, and a stroke keep
   expect start.wind == 0 and start.shot == Rally(2, stand(distance)).shot
 
   var unplayed = copy start
-  while not unplayed.is_over() { unplayed.tick() }
+  unplayed.let_it_drop()
   expect unplayed.shot.flight.is_good() and unplayed.returns.is_empty()
   expect bot.can_get_to(start)
   expect bot.can_get_to(start, :step_back) and bot.can_get_to(start, :step_in)

@@ -1,30 +1,19 @@
 import ./bot { Bot }
 import ./coach
 import ./court { meter }
+import ./driver { Driven }
 
-fn play_out(edit rally: Rally) {
-  while not rally.is_over() { rally.tick() }
-}
-
-// Plays on until a swing would be this many ticks early.
+// Waits until a swing would be this many ticks early. It goes by when the ball really arrives,
+// where `wait_for_timing` takes the coach's word for that.
 fn wait_for_ball(edit rally: Rally, early: Int = 0) {
-  var ahead = copy rally, ticks = 0
-  while not ahead.was_in_reach {
-    if ahead.is_over() { panic("the ball never comes within reach") }
-    ahead.tick()
-    ticks += 1
-  }
-
-  for _ in 0..(ticks - 1 - sweet_tick - early) { rally.tick() }
-}
-
-fn play_until_hit_by(edit rally: Rally, side: Side) {
-  while rally.shot.flight.hitter != side and not rally.is_over() { rally.tick() }
+  var ahead = copy rally
+  ahead.wait_until(now => now.was_in_reach)
+  rally.wait_until(now => now.shot.flight.age == ahead.shot.flight.age - 1 - sweet_tick - early)
 }
 
 test "the feed comes to the player, and isn't a return" {
   var rally = Rally(1)
-  play_out(edit rally)
+  rally.let_it_drop()
   expect rally.was_in_reach and rally.shot.flight.is_good() and rally.returns.is_empty()
 }
 
@@ -33,7 +22,7 @@ test "a swing meets the ball from 7 ticks early to 7 ticks late" {
   var rally = Rally(1)
   wait_for_ball(edit rally, early)
   rally.swing()
-  play_until_hit_by(edit rally, :player)
+  rally.finish_shot()
   expect rally.timing == early and rally.shot.flight.hitter == :player
 }
 
@@ -41,7 +30,7 @@ test "a swing that's 8 ticks early misses" {
   var rally = Rally(1)
   wait_for_ball(edit rally, 8)
   rally.swing()
-  play_out(edit rally)
+  rally.let_it_drop()
   expect rally.was_in_reach and rally.timing is none
 }
 
@@ -51,7 +40,7 @@ test "a swing that's too early misses, and another can't start until it's over" 
   rally.swing()
   for _ in 0..20 { rally.tick() }
   rally.swing()
-  play_out(edit rally)
+  rally.let_it_drop()
   expect rally.timing is none
 }
 
@@ -61,7 +50,7 @@ test "a player who swings half a second too soon has time to swing again" {
   rally.swing()
   for _ in 0..25 { rally.tick() }
   rally.swing()
-  play_until_hit_by(edit rally, :player)
+  rally.finish_shot()
   expect rally.timing == 0
 }
 
@@ -69,21 +58,20 @@ test "each friend's return is counted when its flight is over" {
   var rally = Rally(1)
   wait_for_ball(edit rally)
   rally.swing()
-  play_until_hit_by(edit rally, :player)
+  rally.finish_shot()
   expect rally.returns.is_empty()
-  play_until_hit_by(edit rally, :partner)
+  rally.finish_shot()
   expect rally.returns.size == 1 and rally.partner_feet > 3 * meter
-  play_out(edit rally)
+  rally.let_it_drop()
   expect rally.returns.map(shot => shot.flight.hitter) == [:player, :partner]
 }
 
 test "a shot that bounces twice isn't counted" {
   var rally = Rally(1)
-  rally.change_lift(5)
-  rally.change_spin(-3)
+  rally.choose(Stroke { lift: 5, spin: -3 })
   wait_for_ball(edit rally, -5)
   rally.swing()
-  play_out(edit rally)
+  rally.let_it_drop()
   expect rally.shot.flight.ending == :second_bounce and rally.returns.is_empty()
 }
 
@@ -121,7 +109,7 @@ test "each shot is stored with the stroke that made it" {
   var rally = Rally(1), player = Bot(meter)
   while rally.returns.size < 12 {
     expect is_made_by_its_stroke(rally.shot) and not rally.is_over()
-    player.play_tick(edit rally)
+    rally.play_tick(edit player)
   }
 
   expect rally.returns.all(is_made_by_its_stroke)
@@ -164,7 +152,7 @@ fn after_reply(
 // Rule 6 of NOTES.md, for a player who is standing still or running either way as the partner hits.
 fn expect_friendly(start: Rally) {
   var rally = copy start
-  play_out(edit rally)
+  rally.let_it_drop()
   expect rally.returns.size == 1
   if (start.player_feet - start.partner_feet).abs() > 10 * meter { return }
   expect bot.can_get_to(start)
@@ -226,32 +214,21 @@ test "from anywhere within 40 m the return lands, and a player within 10 m of le
 
 // This is why rule 6 says where the player is.
 test "a player who lobs from 14 m and then holds ← outruns a return that lands" {
-  var rally = Rally(1), player = Bot(meter)
-  while not (coach.approach(rally)?.ticks == 10 and rally.player_feet >= 14 * meter) {
-    expect not rally.is_over()
-    player.play_tick(edit rally)
-  }
+  var rally = Rally(1)
+  rally.play_until(
+    Bot(meter),
+    now => coach.approach(now)?.ticks == 10 and now.player_feet >= 14 * meter,
+  )
 
-  rally.stroke = Stroke { lift: 9, spin: 0 }
-  wait_for_ball(edit rally)
-  rally.swing()
-  play_until_hit_by(edit rally, :player)
-  while rally.shot.flight.hitter is :player and not rally.is_over() {
-    rally.step_back()
-    rally.tick()
-  }
-
+  rally.hit_with(Stroke { lift: 9, spin: 0 })
+  rally.steer_until(_ => :step_back, now => now.shot.flight.hitter is :partner)
   expect rally.player_feet - rally.partner_feet > 14 * meter
   expect coach.stand(rally) is not none and not bot.can_get_to(rally)
 }
 
 test "a partner who is stretched in play drops the ball short" {
-  var rally = Rally(1), player = Bot(180 * cm)
-  while not rally.was_stretched {
-    expect not rally.is_over()
-    player.play_tick(edit rally)
-  }
-
+  var rally = Rally(1)
+  rally.play_until(Bot(180 * cm), now => now.was_stretched)
   expect coach.stand(rally) is some(stand) and stand < rally.player_feet - meter
 }
 
@@ -259,7 +236,7 @@ test "the wind changes by 2 m a second at most, and only as the partner hits" {
   var rally = Rally(each(1, 2)), player = Bot(0), winds = Set<Int>()
   while rally.returns.size < 40 {
     before = rally.wind
-    player.play_tick(edit rally)
+    rally.play_tick(edit player)
     flight = rally.shot.flight
     most = if flight.hitter is :partner and flight.age == 0 { 2 } else { 0 }
     expect (rally.wind - before).abs() <= most and flight.air == ball.Air { wind: rally.wind }

@@ -1,5 +1,6 @@
 import ./bot { Bot }
 import ./court { Point, cm, meter }
+import ./driver { Driven }
 import ./rally { Move, Rally }
 import ./samples { before_the_draft, first_saved }
 
@@ -13,7 +14,7 @@ test "every record that's played comes back with exactly its shots" (
     game.make_move(move)
     for _ in 0..Int(pause) * 2 {
       before = record.distance
-      player.play_tick(edit game)
+      game.play_tick(edit player)
       record.consider(game.returns)
       if record.distance > before { expect decode(encode(record)) == record }
     }

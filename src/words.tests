@@ -1,6 +1,7 @@
 import random
 import ./athlete
 import ./bot { Bot }
+import ./driver { Driven }
 import ./rally { Move }
 import ./stroke { Stroke }
 
@@ -16,11 +17,7 @@ test "on a bar that's all solid, a swing is called early or late only if it was"
   early = each(-7..=7)
   var game = Rally(1)
   expect coach.preview(game, game.stroke)?.safe.size == 15
-  while game.is_feed {
-    if coach.approach(game)?.ticks == early { game.swing() }
-    game.tick()
-  }
-
+  game.hit_with(game.stroke, early)
   word = timing(coach.verdict(game) else panic("the bar is solid"))
   expect word.ends_with("early") == (early > 1) and word.ends_with("late") == (early < -1)
 }
@@ -33,13 +30,8 @@ test "a crash names what was hit" {
 // Plays the feed with this stroke, this many ticks early, and then stands still.
 fn ending_after(stroke: Stroke, early: Int = 0) -> Text? {
   var game = Rally(1)
-  game.change_lift(stroke.lift - game.stroke.lift)
-  game.change_spin(stroke.spin)
-  while not game.is_over() {
-    if game.is_feed and coach.approach(game)?.ticks == early { game.swing() }
-    game.tick()
-  }
-
+  game.hit_with(stroke, early)
+  game.let_it_drop()
   ending(game)
 }
 
@@ -62,20 +54,20 @@ test "the end of a rally says what went wrong" {
 }
 
 test "a ball that drops in front of the partner is called too short" {
-  var game = Rally(1), coaxer = Bot(meter), dropper = Bot(-10 * meter)
-  while game.partner_feet < 20 * meter and not game.is_over() { coaxer.play_tick(edit game) }
-  while game.partner_feet > 10 * meter and not game.is_over() { dropper.play_tick(edit game) }
+  var game = Rally(1)
+  game.play_until(Bot(meter), now => now.partner_feet >= 20 * meter)
+  game.play_until(Bot(-10 * meter), now => now.partner_feet <= 10 * meter or now.is_over())
   expect ending(game) is some(text) and text.starts_with("Too short!")
 }
 
 test "a player who runs in under the ball is told that it went over them" {
-  var game = Rally(1), player = Bot(meter)
-  while game.returns.size < 23 and not game.is_over() { player.play_tick(edit game) }
+  var game = Rally(1)
+  game.play_until(Bot(meter), now => now.returns.size == 23)
   expect game.shot.stroke.lift >= 3  // A flatter ball is never overhead.
-  while not game.is_over() {
-    if game.player_feet > 6 * meter { game.step_in() }
-    game.tick()
-  }
+  game.steer_until(
+    now => if now.player_feet > 6 * meter { :step_in } else { none },
+    now => now.is_over(),
+  )
 
   expect ending(game) is some(text) and text.contains("over you")
 }
@@ -89,8 +81,8 @@ test "the outlook says which way the partner would go, or what the ball would hi
   expect first_outlook(plain, 2 * meter).ends_with(" m back.")
   expect first_outlook(plain, 5 * meter).ends_with(" m in.")
 
-  var game = Rally(1), player = Bot(meter)
-  while game.returns.size < 51 and not game.is_over() { player.play_tick(edit game) }
+  var game = Rally(1)
+  game.play_until(Bot(meter), now => now.returns.size == 51)
   lob = coach.preview(game, Stroke { lift: 9, spin: 0 }) else panic("there's no preview")
   expect outlook(lob, game.partner_feet) == "This shot hits the wall above the door."
 }
@@ -98,7 +90,7 @@ test "the outlook says which way the partner would go, or what the ball would hi
 test "a shot that only just clears something says what" {
   var game = Rally(1), player = Bot(meter), outlooks = ""
   while game.gap() < 50 * meter and not game.is_over() {
-    player.play_tick(edit game)
+    game.play_tick(edit player)
     if game.shot.flight.age > 0 { continue }
     for lift in 1..=9 {
       shot = coach.preview(game, Stroke { lift, spin: 4 }) else continue
@@ -113,46 +105,36 @@ test "a shot that only just clears something says what" {
 
 // Coaxes the partner back this far, and stops as they hit the ball.
 fn coaxed_to(feet: Int) -> Rally {
-  var game = Rally(1), player = Bot(meter)
-  while not (game.partner_feet >= feet
-      and game.shot.flight.hitter is :partner
-      and game.shot.flight.age == 0) {
-    if game.is_over() { panic("the rally ended") }
-    player.play_tick(edit game)
-  }
+  var game = Rally(1)
+  game.play_until(Bot(meter), now => {
+    now.partner_feet >= feet and now.shot.flight.hitter is :partner and now.shot.flight.age == 0
+  })
 
   game
 }
 
-// Steps back if need be, meets the ball with a perfectly timed swing, and stops as it's hit.
+// Steps back if need be, and hits the ball in the middle of the bar.
 fn after_hit(start: Rally, stroke: Stroke) -> Rally {
   var game = copy start
-  game.change_lift(stroke.lift - game.stroke.lift)
-  game.change_spin(stroke.spin - game.stroke.spin)
-  while game.shot.flight.hitter is :partner {
-    if game.is_over() { panic("the ball was missed") }
-    if coach.approach(game) is none { game.step_back() }
-    if coach.approach(game)?.ticks == 0 { game.swing() }
-    game.tick()
-  }
-
+  game.steer_until(_ => :step_back, now => coach.approach(now) is not none)
+  game.hit_with(stroke)
   game
 }
 
 test "a short ball that skims past the partner's ankles is called too short" {
   var game = after_hit(coaxed_to(20 * meter), Stroke { lift: 5, spin: 0 })
   expect athlete.best_stand(game.shot.flight) is some(mark) and mark < game.partner_feet - 2 * meter
-  while not game.is_over() { game.tick() }
+  game.let_it_drop()
   expect ending(game) == "Too short! Your partner couldn't get there in time."
 }
 
 test "a player who stands so far back that the ball skims past their ankles is told to get in" {
   var game = coaxed_to(20 * meter)
   mark = coach.stand(game) else panic("the ball isn't playable")
-  while not game.is_over() {
-    if game.player_goal < mark + 340 * court.cm { game.step_back() }
-    game.tick()
-  }
+  game.steer_until(
+    now => if now.player_goal < mark + 340 * court.cm { :step_back } else { none },
+    now => now.is_over(),
+  )
 
   expect -game.shot.flight.ball.at.x > game.player_feet
   expect ending(game) == "It dropped in front of you. Get in to the ▲ next time."
@@ -260,8 +242,8 @@ fn expect_fair_miss(start: Rally, edit rng: random.Rng) -> Text? {
 test "a miss is too early just when the ball came within reach after a swing at it was over" {
   var rng = random.new(1), said = Set<Text>()
   for feet in [3, 6, 14, 30] {
-    var start = coaxed_to(feet * meter), player = Bot(0)
-    while start.shot.flight.hitter is :partner { player.play_tick(edit start) }
+    var start = coaxed_to(feet * meter)
+    start.play_until(Bot(0), now => now.shot.flight.hitter is :player)
     for _ in 0..200 {
       if expect_fair_miss(start, edit rng) is some(text) { said.add(text) }
     }
