@@ -1,6 +1,7 @@
 import ./bot { Bot }
 import ./coach
 import ./court { Side, meter }
+import ./driver { Driven, let_it_lie }
 import ./record { Shot }
 import ./record_bytes
 
@@ -10,17 +11,8 @@ fn started(seed: Int = 1) -> App {
   app
 }
 
-fn App.play_tick(edit self, edit player: Bot) {
-  if player.next_move(@rally) is some(move) { @make_move(move) }
-  @tick()
-}
-
-fn App.let_it_drop(edit self) {
-  while not @rally.is_over() { @tick() }
-}
-
 fn App.start_again(edit self) {
-  while not @can_start_again() { @tick() }
+  let_it_lie(edit self)
   @act()
 }
 
@@ -40,8 +32,8 @@ test "for 0.8 s after each rally ends, Space does nothing" {
 }
 
 test "a new rally starts afresh, with the old record to beat" {
-  var app = started(), player = Bot(meter)
-  while app.record.distance < 10 * meter { app.play_tick(edit player) }
+  var app = started()
+  app.play_until(Bot(meter), now => now.record.distance >= 10 * meter)
   app.make_move(:more_spin)
   app.let_it_drop()
   expect app.record_to_beat == 0 and app.rally.stroke != Stroke { lift: 5, spin: 0 }
@@ -51,8 +43,7 @@ test "a new rally starts afresh, with the old record to beat" {
 }
 
 fn App.play_for_winds(edit self) -> List<Int> {
-  var player = Bot(0)
-  while @rally.returns.size < 12 and not @rally.is_over() { @play_tick(edit player) }
+  @play_until(Bot(0), now => now.rally.returns.size == 12)
   @rally.returns.map(shot => Int(shot.flight.air.wind))
 }
 
@@ -147,23 +138,19 @@ test "whenever a rally is left, the record has each good return that has bounced
 }
 
 test "leaving doesn't count a return that would bounce on the table again" {
-  var app = started(), player = Bot(meter), doubles = 0
-  while not (app.rally.returns.size == 1 and coach.approach(app.rally)?.ticks == 7) {
-    app.play_tick(edit player)
-  }
+  var app = started(), doubles = 0
+  app.play_until(
+    Bot(meter),
+    now => now.rally.returns.size == 1 and coach.approach(now.rally)?.ticks == 7,
+  )
 
-  for _ in 0..11 {
-    app.make_move(:more_lift)
-    app.make_move(:less_spin)
-  }
-
+  app.choose(Stroke { lift: 9, spin: -3 })
   for _ in -7..=7 {
     var swung = copy app
     swung.act()
-    while not (swung.rally.is_over()
-        or swung.rally.returns.size == 2 and swung.rally.shot.flight.is_playable()) {
-      swung.tick()
-    }
+    swung.wait_until(now => {
+      now.rally.is_over() or (now.rally.returns.size == 2 and now.rally.shot.flight.is_playable())
+    })
 
     if not swung.rally.is_over() and bounces_to_come(swung.rally.shot) > 0 { doubles += 1 }
     swung.expect_fair_leaving()
@@ -197,10 +184,10 @@ test "both friends are in view as a practice rally is set up" {
 }
 
 test "after a miss in practice, Space sets up the same distance with the same stroke" {
-  var app = started(), player = Bot(meter)
+  var app = started()
   app.start(:practice(10))
   app.act()
-  while app.rally.returns.size < 4 { app.play_tick(edit player) }
+  app.play_until(Bot(meter), now => now.rally.returns.size == 4)
   app.let_it_drop()
   app.make_move(:less_spin)
   stroke = app.rally.stroke
@@ -219,10 +206,10 @@ test "a real rally's stroke doesn't carry over into practice" {
 
 test "exchanges in practice set no record, then or in the real rally that follows" {
   saved = if each(false, true) { bot.record_of(1) } else { Record.new() }
-  var app = App(1, saved), player = Bot(meter)
+  var app = App(1, saved)
   app.start(:practice(10))
   app.act()
-  while app.rally.returns.size < 4 { app.play_tick(edit player) }
+  app.play_until(Bot(meter), now => now.rally.returns.size == 4)
   if each(false, true) { app.let_it_drop() }
   app.start(:real)
   app.let_it_drop()

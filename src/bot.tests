@@ -18,9 +18,7 @@ pub fn Bot.new(step: Int, wobble: F64 = 0.0, seed: Int = 0) -> Bot {
 pub fn Bot.next_move(edit self, game: Rally) -> Move? {
   if game.shot.flight.hitter is :player { @plan = none }
   if coach.approach(game) is some(meeting) and meeting.ticks <= @early { return :swing }
-  stand = try coach.stand(game)
-  if stand - game.player_goal > 30 * cm { return :step_back }
-  if game.player_goal - stand > 30 * cm { return :step_in }
+  if step_toward(try coach.stand(game), game) is some(step) { return step }
 
   if @plan is none and game.player_feet == game.player_goal { @choose(game) }
   plan = try @plan
@@ -30,6 +28,11 @@ pub fn Bot.next_move(edit self, game: Rally) -> Move? {
 
   if plan.spin == game.stroke.spin { return none }
   if plan.spin > game.stroke.spin { :more_spin } else { :less_spin }
+}
+
+fn step_toward(stand: Int, game: Rally) -> Move? {
+  if stand - game.player_goal > 30 * cm { return :step_back }
+  if game.player_goal - stand > 30 * cm { :step_in } else { none }
 }
 
 fn Bot.choose(edit self, game: Rally) {
@@ -64,17 +67,10 @@ pub fn record_of(distance: Int, seed: Int = 1) -> Record {
 pub fn can_get_to(start: Rally, held: Move? = none) -> Bool {
   var game = start
   goal = coach.stand(game) else return false
-  while not game.was_in_reach and not game.is_over() {
-    if game.shot.flight.age <= 25 {
-      if held is some(move) { game.make_move(move) }
-    } else if goal - game.player_goal > 30 * cm {
-      game.step_back()
-    } else if game.player_goal - goal > 30 * cm {
-      game.step_in()
-    }
-
-    game.tick()
-  }
+  game.steer_until(
+    now => if now.shot.flight.age <= 25 { held } else { step_toward(goal, now) },
+    now => now.was_in_reach or now.is_over(),
+  )
 
   game.was_in_reach
 }

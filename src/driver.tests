@@ -1,6 +1,7 @@
 // The ways that a test can play a rally on, whether it has a bare rally or a whole game. None of
 // them runs forever: one that waits for something panics if the rally ends first, or takes too
 // long.
+import ./app { App }
 import ./bot { Bot }
 import ./coach
 import ./rally { Move, Rally }
@@ -21,6 +22,24 @@ pub Rally is Driven {
   fn send_move(edit self, move: Move) { @make_move(move) }
 
   fn pass_tick(edit self) { @tick() }
+}
+
+pub App is Driven {
+  fn current_rally(self) -> read Rally { @rally }
+
+  fn send_move(edit self, move: Move) { @make_move(move) }
+
+  fn pass_tick(edit self) { @tick() }
+}
+
+pub table key_for(move: Move) -> Str {
+  :step_back => "\x1b[D"
+  :step_in   => "\x1b[C"
+  :more_lift => "w"
+  :less_lift => "s"
+  :more_spin => "d"
+  :less_spin => "a"
+  :swing     => " "
 }
 
 // Before each tick, makes the move that `next_move` asks for, if any.
@@ -78,4 +97,15 @@ pub fn Driven.hit_with(edit self, stroke: Stroke, early: Int = 0) {
   @wait_for_timing(early)
   @send_move(:swing)
   @wait_until(now => now.current_rally().shot.flight.hitter is :player)
+}
+
+// Lets the ball drop, and then lie until Space would start another rally.
+pub fn let_it_lie(edit app: App) {
+  app.let_it_drop()
+  for _ in 0..most_ticks {
+    if app.can_start_again() { return }
+    app.tick()
+  }
+
+  panic("no new rally can be started")
 }

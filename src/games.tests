@@ -5,8 +5,8 @@ import server/scenarios {
   start_command, wait, write_file,
 }
 import ./bot { Bot }
-import ./coach
 import ./court { cm, meter }
+import ./driver { Driven, key_for }
 import ./flight { a_tick_later }
 import ./main
 import ./rally { Move, Rally }
@@ -56,34 +56,37 @@ fn quit(game: HostProcess) -> Int? {
   game.wait_for_exit(30s)
 }
 
-table key_for(move: Move) -> Str {
-  :step_back => "\x1b[D"
-  :step_in   => "\x1b[C"
-  :more_lift => "w"
-  :less_lift => "s"
-  :more_spin => "d"
-  :less_spin => "a"
-  :swing     => " "
-}
+// A game that's being typed at, with the rally and the record that it should have by now.
+type Mirror { game: read HostProcess, rally: Rally, record: Record = Record.new() }
 
-// Presses Space, and types what a bot would do in the same rally, until it has an exchange this
-// wide. Returns that record, with the ball still in the air.
-fn play(game: HostProcess, distance: Int, start: Rally = Rally(1)) -> Record {
-  var mirror = copy start, player = Bot(meter), record = Record.new()
+// Presses Space, which has to set off this rally.
+fn Mirror.new(game: HostProcess, start: Rally = Rally(1)) -> Mirror {
   game.type_text(" ")
   wait(10ms)
-  while record.distance < distance {
-    if player.next_move(mirror) is some(move) {
-      game.type_text(key_for(move))
-      mirror.make_move(move)
-    }
+  Mirror { game, rally: start }
+}
 
-    wait(20ms)
-    mirror.tick()
-    record.consider(mirror.returns)
+Mirror is Driven {
+  fn current_rally(self) -> read Rally { @rally }
+
+  fn send_move(edit self, move: Move) {
+    @game.type_text(key_for(move))
+    @rally.make_move(move)
   }
 
-  record
+  fn pass_tick(edit self) {
+    wait(20ms)
+    @rally.tick()
+    @record.consider(@rally.returns)
+  }
+}
+
+// Has a bot play until it has an exchange this wide. Returns that record, with the ball still in
+// the air.
+fn play(game: HostProcess, distance: Int, start: Rally = Rally(1)) -> Record {
+  var mirror = Mirror(game, start)
+  mirror.play_until(Bot(meter), now => now.record.distance >= distance)
+  mirror.record
 }
 
 fn saved_record(path: Str = "a/b/mine") -> Record {
@@ -146,24 +149,17 @@ test "a record in the rally that's still going is there next time, however the g
   })
 }
 
-// Presses Space, returns the feed without moving, and stops just as the partner's return has
-// bounced, or just before. Returns that rally.
+// Has a bot return the feed, and stops just as the partner's return has bounced, or just before.
+// Returns that rally.
 fn play_to_bounce(game: HostProcess, has_bounced: Bool = true, start: Rally = Rally(1)) -> Rally {
-  var mirror = copy start, player = Bot(meter)
-  game.type_text(" ")
-  wait(10ms)
-  loop {
-    ahead = if has_bounced { copy mirror.shot.flight } else { a_tick_later(mirror.shot.flight) }
-    if mirror.returns.size == 1 and ahead.is_playable() { return mirror }
-    expect not mirror.is_over()
-    if player.next_move(mirror) is some(move) and move is not :step_back | :step_in {
-      game.type_text(key_for(move))
-      mirror.make_move(move)
-    }
+  var mirror = Mirror(game, start)
+  mirror.play_until(Bot(meter), now => {
+    flight = now.rally.shot.flight
+    ahead = if has_bounced { copy flight } else { a_tick_later(flight) }
+    now.rally.returns.size == 1 and ahead.is_playable()
+  })
 
-    wait(20ms)
-    mirror.tick()
-  }
+  mirror.rally
 }
 
 test "a return that has bounced counts, however the game ends, and one that hasn't doesn't" {
@@ -272,22 +268,23 @@ test "a path with .. after a missing folder is refused at the start, until that 
   })
 }
 
-// Lets the ball go by, and returns as soon as the screen shows that the rally is over.
-fn wait_for_miss(game: HostProcess) {
-  for _ in 0..1000 {
-    if game.terminal_output().contains("✕") { return }
-    wait(10ms)
+// Returns as soon as the game has drawn this text. It waits for 10 s at most.
+fn wait_until_drawn(game: HostProcess, text: Str, pause: Duration) {
+  for _ in 0..10_000 / pause.ms() {
+    if game.terminal_output().contains(text) { return }
+    wait(pause)
   }
 
-  panic("the rally goes on")
+  panic("it never drew {text}")
 }
+
+// Lets the ball go by, and returns as soon as the screen shows that the rally is over.
+fn wait_for_miss(game: HostProcess) { wait_until_drawn(game, "✕", 10ms) }
 
 // Returns the feed and no more, so that the record is set just as the partner's return dies.
 fn play_and_miss(game: HostProcess) {
-  feed = coach.approach(Rally(0)) else panic("the feed is out of reach")
-  game.type_text(" ")
-  wait(20ms * feed.ticks + 10ms)
-  game.type_text(" ")
+  var mirror = Mirror(game)
+  mirror.hit_with(rally.starting_stroke)
   wait_for_miss(game)
 }
 
@@ -372,7 +369,7 @@ test "a rally that's abandoned for practice keeps its record through a kill" {
     set_disk_fault(:slow(20ms))
     played = play(game, 8 * meter)
     game.type_text("t\x1b[B ")
-    while not game.terminal_output().contains("Press Space") { wait(1ms) }
+    wait_until_drawn(game, "Press Space", 1ms)
     game.signal(:kill)
     expect saved_record() == played
     expect screen(start_game()).contains("record {words.meters(played.distance)}")

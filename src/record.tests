@@ -4,8 +4,7 @@ import ./court { Point, Side, cm, meter }
 fn shot(hitter: Side, gap: Int, depth: Int = 80 * cm) -> Shot {
   stroke = Stroke { lift: 2, spin: 0 }
   from = Point { x: hitter.outward(2 * meter), y: meter }
-  var flight = Flight(hitter, stroke.launch(hitter, from, depth), 0)
-  while flight.ending is none { flight.advance() }
+  flight = Flight(hitter, stroke.launch(hitter, from, depth), 0).played_out()
   Shot { flight, stroke, player_feet: 2 * meter, partner_feet: (gap - 2) * meter }
 }
 

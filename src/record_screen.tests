@@ -1,6 +1,7 @@
 import ./app { App }
 import ./bot { Bot }
 import ./court { Point, meter }
+import ./driver { Driven }
 import ./frames { Mark }
 
 const columns = 200
@@ -15,8 +16,7 @@ fn watch(count: Int) -> (Record, List<Watched>) {
   app.act()
   while app.record.shots.size < count {
     if app.rally.is_over() { panic("the rally ended") }
-    if player.next_move(app.rally) is some(move) { app.make_move(move) }
-    app.tick()
+    app.play_tick(edit player)
     flight = app.rally.shot.flight
     if watched.size > 0 { watched[watched.size - 1].path.push(flight.ball.at) }
     if flight.age == 0 {

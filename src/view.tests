@@ -1,9 +1,10 @@
 import ./athlete
 import ./bot { Bot }
 import ./court { Side, cm, meter }
+import ./driver { Driven, key_for, let_it_lie }
 import ./frames { Mark }
 import ./practice
-import ./rally { Rally }
+import ./rally { Move, Rally }
 import ./record { Record, Shot }
 import ./stroke { Stroke }
 import ./words
@@ -35,14 +36,23 @@ fn Game.wait(edit self, ticks: Int) {
   }
 }
 
-// Lets a bot play without drawing, until the condition holds.
-fn Game.skip_until(edit self, player: Bot, is_done: fn(App) -> Bool) {
-  var playing = copy player
-  while not is_done(@app) {
-    if @app.can_start_again() { panic("the rally ended") }
-    if playing.next_move(@app.rally) is some(move) { @app.make_move(move) }
-    @app.tick()
+// This presses real keys, and draws each tick. To skip ahead without drawing, drive `app`.
+Game is Driven {
+  fn current_rally(self) -> read Rally { @app.rally }
+
+  fn send_move(edit self, move: Move) { _ = @press(key_for(move)) }
+
+  fn pass_tick(edit self) { @wait(1) }
+}
+
+// Swings when the screen shows the ● well inside the meter's solid part.
+fn Game.swing_on_solid(edit self) {
+  while not @screen().contains("██●██") {
+    if @app.rally.is_over() or @app.screen is not :playing { panic("the ● never gets there") }
+    @wait(1)
   }
+
+  _ = @press(" ")
 }
 
 const left = "\x1b[D"
@@ -101,15 +111,14 @@ test "a terminal that's too small pauses the game, and can still quit" {
 test "Space doesn't swing while the terminal is too small" {
   var game = Game()
   _ = game.press(" ")
-  while coach.approach(game.app.rally)?.ticks != 12 { game.wait(1) }
+  game.wait_for_timing(12)
   game.session.resize((60, 24))
   expect game.screen().contains("paused") and game.press(" ").contains("paused")
 
   game.session.resize((80, 24))
   _ = game.press(" ")
-  while not game.screen().contains("██●██") { game.wait(1) }
-  _ = game.press(" ")
-  while not game.app.rally.is_over() { game.wait(1) }
+  game.swing_on_solid()
+  game.let_it_drop()
   expect game.screen().contains("2 returns")
 }
 
@@ -146,10 +155,7 @@ fn in_play(game: Rally) -> (Shot, Int, Int, Stroke, Size?) {
 test "no key changes a rally that can't be seen, whether or not it's over" {
   var game = Game()
   _ = game.press(" ")
-  if each(false, true) {
-    while not game.app.can_start_again() { game.app.tick() }
-  }
-
+  if each(false, true) { let_it_lie(edit game.app) }
   game.session.resize(each((63, 24), (80, 17)))
   before = in_play(game.app.rally)
   letters = List.filled_by(95, at => "{Char(u8(32 + at))}")
@@ -167,8 +173,8 @@ test "no key changes a rally that can't be seen, whether or not it's over" {
 test "a late Space doesn't start a new rally, and a new rally keeps the record" {
   var game = Game()
   _ = game.press(" ")
-  game.skip_until(Bot(meter), app => app.record.distance > 8 * meter)
-  while not game.app.rally.is_over() { game.app.tick() }
+  game.app.play_until(Bot(meter), app => app.record.distance > 8 * meter)
+  game.app.let_it_drop()
   record = copy game.app.record
   expect game.press(" ").contains("✕")
   game.wait(40)
@@ -188,9 +194,8 @@ test "the dashboard shows the stroke, and what it would do" {
 test "a swing while the marker is on the solid bar makes a return, and a record follows" {
   var game = Game()
   _ = game.press(" ")
-  while not game.screen().contains("██●██") { game.wait(1) }
-  _ = game.press(" ")
-  while not game.app.rally.is_over() { game.wait(1) }
+  game.swing_on_solid()
+  game.let_it_drop()
   expect game.screen().contains("2 returns   record 4.8 m ★")
 }
 
@@ -199,14 +204,12 @@ test "a swing while the marker is on the solid bar makes a return, and a record 
 fn words_after_presses(leads: [Int]) -> Text? {
   var game = Game()
   _ = game.press(" ")
-  while game.app.rally.is_feed and not game.app.rally.is_over() {
-    if coach.approach(game.app.rally) is some(meeting) and leads.has(meeting.ticks) {
-      _ = game.press(" ")
-    }
-
-    game.app.tick()
+  for lead in leads {
+    game.app.wait_for_timing(lead)
+    _ = game.press(" ")
   }
 
+  game.app.finish_shot()
   if game.app.rally.is_over() { game.commentary() } else { none }
 }
 
@@ -221,7 +224,7 @@ test "a player who swung too soon is told so, and not to swing on the solid bar"
 fn Game.in_wind(wind: Int, is_indoors: Bool = false) -> Game {
   var game = Game()
   _ = game.press(" ")
-  game.skip_until(Bot(if is_indoors { 0 } else { meter }), app => {
+  game.app.play_until(Bot(if is_indoors { 0 } else { meter }), app => {
     (if is_indoors { app.rally.gap() < 12 * meter } else { app.rally.gap() > 50 * meter })
       and app.rally.wind == wind
       and coach.approach(app.rally)?.ticks == 44
@@ -240,7 +243,7 @@ fn Game.meter(edit self) -> List<Char> {
 fn swing_outcome(start: Rally) -> Char {
   var game = copy start
   game.swing()
-  while game.shot.flight.hitter is :partner and not game.is_over() { game.tick() }
+  game.finish_shot()
   if game.is_over() { return '·' }
   if athlete.best_stand(game.shot.flight) is none { '░' } else { '█' }
 }
@@ -274,7 +277,7 @@ fn Game.bar(edit self) -> List<Char> { copy @meter().last_items(15) }
 fn Game.at_return(player: Bot, returns: Int) -> Game {
   var game = Game()
   _ = game.press(" ")
-  game.skip_until(
+  game.app.play_until(
     player,
     app => app.rally.returns.size == returns and coach.approach(app.rally)?.ticks == 12,
   )
@@ -286,21 +289,12 @@ fn Game.at_return(player: Bot, returns: Int) -> Game {
 // ball flies, and then if that shot ends the rally.
 fn Game.words_for(self, column: Int) -> (Text, Text?) {
   var game = Game { app: @app, session: ui.Session.new((80, 24)) }
-  while coach.approach(game.app.rally) is some(meeting) and meeting.ticks > 7 - column {
-    game.app.tick()
-  }
-
+  game.app.wait_for_timing(7 - column)
   expect game.bar().find('●') == column
   game.app.act()
-  while game.app.rally.shot.flight.hitter is :partner and not game.app.rally.is_over() {
-    game.app.tick()
-  }
-
+  game.app.finish_shot()
   praise = game.commentary()
-  while game.app.rally.shot.flight.hitter is :player and not game.app.rally.is_over() {
-    game.app.tick()
-  }
-
+  game.app.finish_shot()
   (praise, if game.app.rally.is_over() { game.commentary() } else { none })
 }
 
@@ -368,7 +362,7 @@ test "at any distance and in any wind, the words for a swing point to the solid 
   game.app = App(seed)
   game.app.start(practice.modes(80 * meter)[seed % 16])
   if game.app.is_waiting { game.app.act() }
-  game.skip_until(
+  game.app.play_until(
     Bot(0),
     app => app.rally.returns.size == 3 and coach.approach(app.rally)?.ticks == 12,
   )
@@ -391,7 +385,7 @@ test "the dotted arc and the two marks on the ground show what then happens, in 
 
   game.wait(solid[(solid.size - 1) / 2])
   _ = game.press(" ")
-  while game.app.rally.shot.flight.hitter is :partner { game.wait(1) }
+  game.wait_until(now => now.app.rally.shot.flight.hitter is :player)
   var flight = game.app.rally.shot.flight
   sent_to = athlete.best_stand(flight) else panic("the shot isn't playable")
   expect marks.first_where(mark => mark.letter == '△')?.column == lens.column(sent_to)
@@ -441,7 +435,7 @@ test "a player who is out of place is told which way to move" {
 test "a player who is too near is told to move back" {
   var game = Game()
   _ = game.press(" ")
-  game.skip_until(Bot(meter), app => app.rally.returns.size == 23)
+  game.app.play_until(Bot(meter), app => app.rally.returns.size == 23)
   expect game.app.rally.shot.stroke.lift >= 3  // A flatter ball is never overhead.
 
   // From just inside the ▲ the ball can still be met, so this goes in until it would pass overhead.
@@ -456,7 +450,7 @@ test "a player who is too near is told to move back" {
 test "a player who is too far back is never told to move back, even as the ball skims past" {
   var game = Game()
   _ = game.press(" ")
-  game.skip_until(
+  game.app.play_until(
     Bot(meter),
     app => app.rally.partner_feet >= 20 * meter and app.rally.shot.flight.hitter is :partner,
   )
@@ -474,8 +468,8 @@ test "a player who is too far back is never told to move back, even as the ball 
 test "the score has the gap now and the record so far, with a star only for a new record" {
   var game = Game()
   expect not game.press(" ").contains("★")
-  game.skip_until(Bot(meter), app => app.record.distance > 12 * meter)
-  game.skip_until(
+  game.app.play_until(Bot(meter), app => app.record.distance > 12 * meter)
+  game.app.play_until(
     Bot(-meter),
     app => app.rally.gap() < 10 * meter and app.rally.shot.flight.age == 0,
   )
@@ -484,7 +478,7 @@ test "the score has the gap now and the record so far, with a star only for a ne
     (words.meters(now.player_feet + now.partner_feet), words.meters(game.app.record.distance))
   expect game.screen().contains("{gap} apart   {now.returns.size} returns   record {record} ★")
 
-  while not game.app.can_start_again() { game.app.tick() }
+  let_it_lie(edit game.app)
   text = game.press(" ")
   expect text.contains("4.8 m apart   0 returns   record {record}") and not text.contains("★")
 }
@@ -498,7 +492,7 @@ test "the wind's arrows point the way that it blows" {
 test "the wind is shown all the way from the hall to the lawn" {
   var game = Game()
   _ = game.press(" ")
-  game.skip_until(
+  game.app.play_until(
     Bot(meter),
     app => app.rally.player_feet > 9 * meter and app.rally.shot.flight.hitter is :player,
   )
@@ -518,7 +512,7 @@ test "a rally starts calm, and stays so until the partner hits the opening shot 
   expect game.top_line() == "4.8 m apart   0 returns   record 0.0 m   wind calm"
   expect game.press(" ").contains("This shot draws your partner 0.6 m back.")
   while game.app.rally.returns.is_empty() {
-    expect game.top_line().ends_with("wind calm")
+    expect game.top_line().ends_with("wind calm") and not game.app.rally.is_over()
     if coach.approach(game.app.rally)?.ticks == 0 { _ = game.press(" ") }
     game.wait(1)
   }
@@ -531,9 +525,9 @@ test "practice in the hall shows the wind, and is calm again after a miss" {
   _ = game.press("t{down} ")
   expect game.top_line() == "10.0 m apart   0 returns   practice   wind calm"
   _ = game.press(" ")
-  game.skip_until(Bot(0), app => app.rally.wind == 2)
+  game.app.play_until(Bot(0), app => app.rally.wind == 2)
   expect game.top_line().ends_with("practice   wind →→") and game.app.rally.gap() < 15 * meter
-  while not game.app.can_start_again() { game.app.tick() }
+  let_it_lie(edit game.app)
   _ = game.press(" ")
   expect game.top_line() == "10.0 m apart   0 returns   practice   wind calm"
 }
@@ -542,13 +536,12 @@ test "at 64 by 18, the top line is whole at its longest" {
   var game = Game((64, 18))
   game.app = App(4)  // This seed has the strongest headwind at return 220.
   _ = game.press(" ")
-  game.skip_until(Bot(70 * cm), app => app.rally.gap() > 132 * meter)
-  game.skip_until(Bot(0), app => app.rally.returns.size == 220)
-  while words.meters(game.app.rally.gap()) != "133.0 m" {
-    expect game.app.rally.returns.size == 220 and not game.app.rally.is_over()
-    game.app.make_move(if game.app.rally.gap() < 133 * meter { :step_back } else { :step_in })
-    game.app.tick()
-  }
+  game.app.play_until(Bot(70 * cm), app => app.rally.gap() > 132 * meter)
+  game.app.play_until(Bot(0), app => app.rally.returns.size == 220)
+  game.app.steer_until(
+    now => if now.gap() < 133 * meter { :step_back } else { :step_in },
+    app => words.meters(app.rally.gap()) == "133.0 m",
+  )
 
   record = words.meters(game.app.record.distance)
   expect game.app.record.distance > 100 * meter
@@ -567,7 +560,7 @@ test "a shot that would fail is marked, and says why" {
 test "the ball has a short trail, and its whole arc is shown once the rally is over" {
   var game = Game.in_wind(0)
   for (is_over, ticks) in [(false, 10), (true, 1000)] {
-    while is_over and not game.app.rally.is_over() { game.app.tick() }
+    if is_over { game.app.let_it_drop() }
     (marks, lens) = (frames.marks(game.frame(), top: 1), game.lens())
     for point in game.app.rally.shot.flight.arc().last_items(ticks) {
       (column, row) = (lens.column(point.x), lens.row(point.y))
@@ -581,7 +574,10 @@ test "the ball has a short trail, and its whole arc is shown once the rally is o
 test "the wind is shown once the partner is outdoors" {
   var game = Game()
   _ = game.press(" ")
-  game.skip_until(Bot(meter), app => app.rally.partner_feet > 12 * meter and app.rally.wind == -2)
+  game.app.play_until(
+    Bot(meter),
+    app => app.rally.partner_feet > 12 * meter and app.rally.wind == -2,
+  )
   expect game.screen().contains("wind ←←")
 }
 
@@ -594,9 +590,9 @@ test "before any exchange, the record says that there's none" {
 test "the record shows the widest exchange, and steps through the shots that led to it" {
   var game = Game(each((64, 18), (80, 24)))
   _ = game.press(" ")
-  game.skip_until(Bot(meter), app => app.rally.returns.size == 10)
+  game.app.play_until(Bot(meter), app => app.rally.returns.size == 10)
   record = copy game.app.record
-  game.skip_until(Bot(-meter), app => app.rally.returns.size == 16)
+  game.app.play_until(Bot(-meter), app => app.rally.returns.size == 16)
   expect game.app.record.shots.size < 16 and game.app.record.shots.first_items(10) == record.shots
 
   (count, distance) = (game.app.record.shots.size, words.meters(game.app.record.distance))
@@ -614,7 +610,7 @@ test "the record shows the widest exchange, and steps through the shots that led
 test "↑ and ↓ jump ten returns through the record, and stop at its ends" {
   var game = Game((64, 18))
   _ = game.press(" ")
-  game.skip_until(Bot(80 * cm), app => app.record.shots.size == 85)
+  game.app.play_until(Bot(80 * cm), app => app.record.shots.size == 85)
   expect game.press("r").contains("Return 85 of 85")
   expect game.press(down).contains("Return 75 of 85")
   expect game.press("{up}{up}").contains("Return 85 of 85")
@@ -659,9 +655,9 @@ test "at 64 by 18, 80 m can be seen and chosen, and the list then opens on it" {
 test "the list stops the game, and leaving it changes nothing" {
   var game = Game()
   _ = game.press(" ")
-  game.skip_until(Bot(meter), app => app.record.distance > 8 * meter)
+  game.app.play_until(Bot(meter), app => app.record.distance > 8 * meter)
   is_over = each(false, true)
-  while is_over and not game.app.can_start_again() { game.app.tick() }
+  if is_over { let_it_lie(edit game.app) }
   before = in_play(game.app.rally)
   _ = game.press("t{down}{left}dw")
   game.wait(10)
@@ -681,7 +677,7 @@ test "practice waits, says so, and leaves the record and the list as they were" 
   expect game.screen() == waiting
 
   expect not game.press(" ").contains("Press Space")
-  game.skip_until(Bot(meter), app => app.rally.returns.size == 4)
+  game.app.play_until(Bot(meter), app => app.rally.returns.size == 4)
   expect game.app.rally.returns.all(shot => shot.gap() > 8 * meter)
   expect game.screen().contains("4 returns   practice") and not game.screen().contains("★")
   expect game.press("r").contains("Widest exchange: 4.8 m")
@@ -704,7 +700,7 @@ test "lift and spin carry over from one practice to the next, but not into a rea
     and changed.contains("topspin 2")
 
   _ = game.press(" ")
-  while not game.app.rally.is_over() { game.wait(1) }
+  game.let_it_drop()
   game.wait(38)
   expect game.press(" ").contains("✕")
   game.wait(1)
@@ -761,7 +757,7 @@ test "every screen mentions T and fits 64 by 18, even with the record unsaved" {
 test "the key hints after a miss mention T" {
   var game = Game((64, 18))
   _ = game.press(" ")
-  while not game.app.rally.is_over() { game.app.tick() }
+  game.app.let_it_drop()
   expect game.screen().contains("Space new rally   R record   T practice   P help   Q quit")
 }
 
@@ -804,7 +800,7 @@ test "no keys or sizes break the screen" (inputs: List<Input>, has_played: Bool)
   var game = Game()
   _ = game.press(" ")
   if has_played {
-    game.skip_until(Bot(meter), app => app.rally.returns.size == 3)
+    game.app.play_until(Bot(meter), app => app.rally.returns.size == 3)
   }
 
   for input in inputs.first_items(12) { game.send(input) }
