@@ -1,64 +1,14 @@
 import ./athlete
 import ./bot { Bot }
 import ./court { Side, cm, meter }
-import ./driver { Driven, key_for, let_it_lie }
+import ./driver { Driven, let_it_lie }
 import ./frames { Mark }
 import ./practice
-import ./rally { Move, Rally }
+import ./rally { Rally }
 import ./record { Record, Shot }
+import ./screen { Game, Input, down, in_play, left, right, up }
 import ./stroke { Stroke }
 import ./words
-
-// The game on a screen, with no terminal.
-type Game { app: App, session: ui.Session }
-
-fn Game.new(size: (Int, Int) = (80, 24), saved: Record = Record.new()) -> Game {
-  var game = Game { app: App(1, saved), session: ui.Session.new(size) }
-  _ = game.screen()
-  game
-}
-
-fn Game.frame(edit self) -> tui.Frame {
-  @session.render((edit provider) => with ui.View = edit provider { show(edit @app) })
-}
-
-fn Game.screen(edit self) -> Text { @frame().text() }
-
-fn Game.press(edit self, keys: Str) -> Text {
-  @session.send_keys(keys)
-  @screen()
-}
-
-fn Game.wait(edit self, ticks: Int) {
-  for _ in 0..ticks {
-    @session.advance(20ms)
-    _ = @screen()
-  }
-}
-
-// This presses real keys, and draws each tick. To skip ahead without drawing, drive `app`.
-Game is Driven {
-  fn current_rally(self) -> read Rally { @app.rally }
-
-  fn send_move(edit self, move: Move) { _ = @press(key_for(move)) }
-
-  fn pass_tick(edit self) { @wait(1) }
-}
-
-// Swings when the screen shows the ● well inside the meter's solid part.
-fn Game.swing_on_solid(edit self) {
-  while not @screen().contains("██●██") {
-    if @app.rally.is_over() or @app.screen is not :playing { panic("the ● never gets there") }
-    @wait(1)
-  }
-
-  _ = @press(" ")
-}
-
-const left = "\x1b[D"
-const right = "\x1b[C"
-const up = "\x1b[A"
-const down = "\x1b[B"
 
 test "the game waits at the help, and the ball flies 50 ticks a second after Space" {
   var game = Game()
@@ -147,11 +97,6 @@ test "a resize that stays large enough doesn't pause" {
   expect game.app.rally.shot.flight.age == 10
 }
 
-// All of a rally that a key or a tick could change.
-fn in_play(game: Rally) -> (Shot, Int, Int, Stroke, Size?) {
-  (game.shot, game.player_feet, game.player_goal, game.stroke, game.swing_age)
-}
-
 test "no key changes a rally that can't be seen, whether or not it's over" {
   var game = Game()
   _ = game.press(" ")
@@ -171,9 +116,7 @@ test "no key changes a rally that can't be seen, whether or not it's over" {
 }
 
 test "a late Space doesn't start a new rally, and a new rally keeps the record" {
-  var game = Game()
-  _ = game.press(" ")
-  game.app.play_until(Bot(meter), app => app.record.distance > 8 * meter)
+  var game = Game.played_until(Bot(meter), app => app.record.distance > 8 * meter)
   game.app.let_it_drop()
   record = copy game.app.record
   expect game.press(" ").contains("✕")
@@ -219,26 +162,6 @@ test "a player who swung too soon is told so, and not to swing on the solid bar"
   expect words_after_presses([]) == "You missed. Swing as the marker crosses the solid bar."
 }
 
-// Plays until the friends are far apart in this wind, or else both still in the hall, with the
-// player waiting for a distant ball.
-fn Game.in_wind(wind: Int, is_indoors: Bool = false) -> Game {
-  var game = Game()
-  _ = game.press(" ")
-  game.app.play_until(Bot(if is_indoors { 0 } else { meter }), app => {
-    (if is_indoors { app.rally.gap() < 12 * meter } else { app.rally.gap() > 50 * meter })
-      and app.rally.wind == wind
-      and coach.approach(app.rally)?.ticks == 44
-  })
-
-  game
-}
-
-// The cells of the swing meter, without its label.
-fn Game.meter(edit self) -> List<Char> {
-  line = @screen().lines().first_where(line => line.trim().starts_with("swing "))
-  (line else panic("there's no meter")).trim().trim_prefix("swing ").char_list()
-}
-
 // What comes of a swing now, as the meter would draw it.
 fn swing_outcome(start: Rally) -> Char {
   var game = copy start
@@ -250,7 +173,7 @@ fn swing_outcome(start: Rally) -> Char {
 
 test "in any wind, a swing lands just where the meter is solid, and the ball is green then" {
   (wind, is_indoors) = (each(-4, 0, 4), each(false, true))
-  var game = Game.in_wind(wind, is_indoors)
+  var game = if is_indoors { Game.indoors_in_wind(wind) } else { Game.outdoors_in_wind(wind) }
   bar = game.meter()
   for at in 1..bar.size {
     game.wait(1)
@@ -264,25 +187,12 @@ test "in any wind, a swing lands just where the meter is solid, and the ball is 
   expect early + late > 0 and (wind == 0 or is_indoors or (late - early).sign() == wind.sign())
 }
 
-// The line under the stroke's gauges.
-fn Game.commentary(edit self) -> Text {
-  lines = @screen().lines().map(line => copy line)
-  lines[lines.size - 2].trim()
-}
-
-// The last 15 cells of the meter, where a swing meets the ball.
-fn Game.bar(edit self) -> List<Char> { copy @meter().last_items(15) }
-
 // Plays until the ball after this many returns is 12 ticks from the middle of the bar.
-fn Game.at_return(player: Bot, returns: Int) -> Game {
-  var game = Game()
-  _ = game.press(" ")
-  game.app.play_until(
+fn game_at_return(player: Bot, returns: Int) -> Game {
+  Game.played_until(
     player,
     app => app.rally.returns.size == returns and coach.approach(app.rally)?.ticks == 12,
   )
-
-  game
 }
 
 // What would be said of a swing with the ● in this column of the bar, counted from 0: first as the
@@ -299,7 +209,7 @@ fn Game.words_for(self, column: Int) -> (Text, Text?) {
 }
 
 test "in a headwind, a swing's timing is measured from the solid part, left of the bar's middle" {
-  var game = Game.at_return(Bot(120 * cm), 51)
+  var game = game_at_return(Bot(120 * cm), 51)
   expect game.top_line().starts_with("69.3 m apart") and game.top_line().ends_with("wind ←←")
   expect game.app.rally.stroke == Stroke { lift: 4, spin: 5 }
   expect game.bar() == "░░░██░░░░░░░░░░".char_list()
@@ -311,7 +221,7 @@ test "in a headwind, a swing's timing is measured from the solid part, left of t
 }
 
 test "in a tailwind, a swing's timing is measured from the solid part, right of the bar's middle" {
-  var game = Game.at_return(Bot(110 * cm), 109)
+  var game = game_at_return(Bot(110 * cm), 109)
   expect game.top_line().starts_with("126.9 m apart") and game.top_line().ends_with("wind →→→→→")
   expect game.app.rally.stroke == Stroke { lift: 8, spin: 5 }
   expect game.bar() == "░░░░░░░░░░██░░░".char_list()
@@ -358,8 +268,7 @@ test "at any distance and in any wind, the words for a swing point to the solid 
   spin: ball.Spin,
 ) {
   set_time_limit(120s)
-  var game = Game()
-  game.app = App(seed)
+  var game = Game(seed: seed)
   game.app.start(practice.modes(80 * meter)[seed % 16])
   if game.app.is_waiting { game.app.act() }
   game.app.play_until(
@@ -373,10 +282,9 @@ test "at any distance and in any wind, the words for a swing point to the solid 
   game.expect_fair_words()
 }
 
-fn Game.lens(self) -> Lens { Lens { camera: @app.camera, columns: 80, rows: 19 } }
-
 test "the dotted arc and the two marks on the ground show what then happens, in any wind" {
-  var game = Game.in_wind(each(-4, 0, 4), is_indoors: each(false, true))
+  (wind, is_indoors) = (each(-4, 0, 4), each(false, true))
+  var game = if is_indoors { Game.indoors_in_wind(wind) } else { Game.outdoors_in_wind(wind) }
   (marks, lens) = (frames.marks(game.frame(), top: 1), game.lens())
   bar = game.meter()
   solid = List.filled_by(bar.size, at => at).filter(at => bar[at] == '█')
@@ -399,7 +307,7 @@ test "the dotted arc and the two marks on the ground show what then happens, in 
 }
 
 test "the ball and both friends are drawn where they are" {
-  var game = Game.in_wind(2)
+  var game = Game.outdoors_in_wind(2)
   (marks, lens) = (frames.marks(game.frame(), top: 1), game.lens())
   at = game.app.rally.shot.flight.ball.at
   expect marks.has(Mark {
@@ -433,9 +341,7 @@ test "a player who is out of place is told which way to move" {
 }
 
 test "a player who is too near is told to move back" {
-  var game = Game()
-  _ = game.press(" ")
-  game.app.play_until(Bot(meter), app => app.rally.returns.size == 23)
+  var game = Game.played_until(Bot(meter), app => app.rally.returns.size == 23)
   expect game.app.rally.shot.stroke.lift >= 3  // A flatter ball is never overhead.
 
   // From just inside the ▲ the ball can still be met, so this goes in until it would pass overhead.
@@ -448,9 +354,7 @@ test "a player who is too near is told to move back" {
 }
 
 test "a player who is too far back is never told to move back, even as the ball skims past" {
-  var game = Game()
-  _ = game.press(" ")
-  game.app.play_until(
+  var game = Game.played_until(
     Bot(meter),
     app => app.rally.partner_feet >= 20 * meter and app.rally.shot.flight.hitter is :partner,
   )
@@ -485,14 +389,12 @@ test "the score has the gap now and the record so far, with a star only for a ne
 
 test "the wind's arrows point the way that it blows" {
   (wind, shown) = each((-4, "←←←←"), (0, "calm"), (4, "→→→→"))
-  var game = Game.in_wind(wind)
+  var game = Game.outdoors_in_wind(wind)
   expect game.screen().lines()[0].trim().ends_with("wind {shown}")
 }
 
 test "the wind is shown all the way from the hall to the lawn" {
-  var game = Game()
-  _ = game.press(" ")
-  game.app.play_until(
+  var game = Game.played_until(
     Bot(meter),
     app => app.rally.player_feet > 9 * meter and app.rally.shot.flight.hitter is :player,
   )
@@ -504,8 +406,6 @@ test "the wind is shown all the way from the hall to the lawn" {
 
   expect game.screen().contains("wind") and game.app.rally.partner_feet < 11 * meter
 }
-
-fn Game.top_line(edit self) -> Text { @screen().lines()[0].trim() }
 
 test "a rally starts calm, and stays so until the partner hits the opening shot back" {
   var game = Game(each((64, 18), (80, 24)))
@@ -533,8 +433,7 @@ test "practice in the hall shows the wind, and is calm again after a miss" {
 }
 
 test "at 64 by 18, the top line is whole at its longest" {
-  var game = Game((64, 18))
-  game.app = App(4)  // This seed has the strongest headwind at return 220.
+  var game = Game((64, 18), seed: 4)  // This seed has the strongest headwind at return 220.
   _ = game.press(" ")
   game.app.play_until(Bot(70 * cm), app => app.rally.gap() > 132 * meter)
   game.app.play_until(Bot(0), app => app.rally.returns.size == 220)
@@ -549,7 +448,7 @@ test "at 64 by 18, the top line is whole at its longest" {
 }
 
 test "a shot that would fail is marked, and says why" {
-  var game = Game.in_wind(0)
+  var game = Game.outdoors_in_wind(0)
   text = game.press(up.repeat(8))
   expect text.contains("This shot hits the wall above the door.") and not text.contains("△")
   marks = frames.marks(game.frame()).filter(mark => mark.color == action.bad_color)
@@ -558,7 +457,7 @@ test "a shot that would fail is marked, and says why" {
 }
 
 test "the ball has a short trail, and its whole arc is shown once the rally is over" {
-  var game = Game.in_wind(0)
+  var game = Game.outdoors_in_wind(0)
   for (is_over, ticks) in [(false, 10), (true, 1000)] {
     if is_over { game.app.let_it_drop() }
     (marks, lens) = (frames.marks(game.frame(), top: 1), game.lens())
@@ -571,10 +470,8 @@ test "the ball has a short trail, and its whole arc is shown once the rally is o
   }
 }
 
-test "the wind is shown once the partner is outdoors" {
-  var game = Game()
-  _ = game.press(" ")
-  game.app.play_until(
+test "the top line has an arrow for each meter a second of the wind" {
+  var game = Game.played_until(
     Bot(meter),
     app => app.rally.partner_feet > 12 * meter and app.rally.wind == -2,
   )
@@ -632,11 +529,6 @@ fn choices(screen: Str) -> List<Text> {
   copy lines[1..lines.size - 1]
 }
 
-fn Game.escape(edit self) -> Text {
-  @session.send_event(:key(:escape, :plain))
-  @screen()
-}
-
 test "with no record or a narrow one, T lists a real rally and 10 m" {
   var game = Game(saved: if each(false, true) { record_of_width(990 * cm) } else { Record.new() })
   expect choices(game.press(each("t", "T", " t", "rt"))) == ["▸ Real rally", "10 m"]
@@ -653,9 +545,7 @@ test "at 64 by 18, 80 m can be seen and chosen, and the list then opens on it" {
 }
 
 test "the list stops the game, and leaving it changes nothing" {
-  var game = Game()
-  _ = game.press(" ")
-  game.app.play_until(Bot(meter), app => app.record.distance > 8 * meter)
+  var game = Game.played_until(Bot(meter), app => app.record.distance > 8 * meter)
   is_over = each(false, true)
   if is_over { let_it_lie(edit game.app) }
   before = in_play(game.app.rally)
@@ -759,41 +649,6 @@ test "the key hints after a miss mention T" {
   _ = game.press(" ")
   game.app.let_it_drop()
   expect game.screen().contains("Space new rally   R record   T practice   P help   Q quit")
-}
-
-type Input =
-  | left
-  | right
-  | up
-  | down
-  | a
-  | d
-  | space
-  | p
-  | r
-  | t
-  | escape
-  | wait(u8)
-  | resize(u8, u8)
-
-fn Game.send(edit self, input: Input) {
-  match input {
-    :left => @session.send_keys(left)
-    :right => @session.send_keys(right)
-    :up => @session.send_keys(up)
-    :down => @session.send_keys(down)
-    :a => @session.send_keys("a")
-    :d => @session.send_keys("d")
-    :space => @session.send_keys(" ")
-    :p => @session.send_keys("p")
-    :r => @session.send_keys("r")
-    :t => @session.send_keys("t")
-    :escape => @session.send_event(:key(:escape, :plain))
-    :wait(ticks) => for _ in 0..Int(ticks) { @app.tick() }
-    :resize(columns, rows) => @session.resize((Int(columns), Int(rows) / 4))
-  }
-
-  _ = @screen()
 }
 
 test "no keys or sizes break the screen" (inputs: List<Input>, has_played: Bool) {
