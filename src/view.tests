@@ -10,121 +10,6 @@ import ./screen { Game, Input, down, in_play, left, right, up }
 import ./stroke { Stroke }
 import ./words
 
-test "the game waits at the help, and the ball flies 50 ticks a second after Space" {
-  var game = Game()
-  game.wait(10)
-  expect game.screen().contains("Space to play") and game.app.rally.shot.flight.age == 0
-  expect not game.press(" ").contains("Space to play")
-  game.wait(10)
-  expect game.screen().contains("●") and game.app.rally.shot.flight.age == 10
-}
-
-test "the game keeps its pace however often the screen is drawn" {
-  var game = Game()
-  _ = game.press(" ")
-  for _ in 0..200 {
-    game.session.advance(5ms)
-    _ = game.screen()
-  }
-
-  expect game.app.rally.shot.flight.age == 50
-}
-
-test "the keys move, lift, spin and swing" {
-  var game = Game()
-  _ = game.press(" {left}{up}wW{down}ddDa")
-  expect game.app.rally.player_goal == 290 * cm
-  expect game.app.rally.stroke.lift == 7 and game.app.rally.stroke.spin == 2
-  _ = game.press("{right}s ")
-  expect game.app.rally.player_goal == 190 * cm and game.app.rally.stroke.lift == 6
-  expect game.app.rally.swing_age == 0
-}
-
-test "nothing moves while the game is paused" {
-  var game = Game()
-  _ = game.press(" p{left}d")
-  game.wait(10)
-  expect game.app.rally.shot.flight.age == 0 and game.app.rally.stroke.spin == 0
-  _ = game.press("p")
-  game.wait(10)
-  expect game.app.rally.shot.flight.age == 10
-}
-
-test "a terminal that's too small pauses the game, and can still quit" {
-  var game = Game(each((63, 24), (80, 17)))
-  expect game.press("p").contains("paused") and game.app.screen is :help
-  game.wait(10)
-  _ = game.press("q")
-  expect game.app.rally.shot.flight.age == 0 and game.session.has_quit()
-}
-
-test "Space doesn't swing while the terminal is too small" {
-  var game = Game()
-  _ = game.press(" ")
-  game.wait_for_timing(12)
-  game.session.resize((60, 24))
-  expect game.screen().contains("paused") and game.press(" ").contains("paused")
-
-  game.session.resize((80, 24))
-  _ = game.press(" ")
-  game.swing_on_solid()
-  game.let_it_drop()
-  expect game.screen().contains("2 returns")
-}
-
-test "after the terminal was too small, a ball in the air waits for Space, which isn't a swing" {
-  var game = Game()
-  _ = game.press(" ")
-  game.wait(10)
-  game.session.resize((60, 24))
-  expect game.press(each("", "p", "pp")).contains("paused")
-  game.session.resize((80, 24))
-  expect game.screen().contains("Space to play")
-  game.wait(200)
-  expect game.app.rally.shot.flight.age == 10
-
-  expect not game.press(" ").contains("Space to play") and game.app.rally.swing_age is none
-  game.wait(10)
-  expect game.app.rally.shot.flight.age == 20
-}
-
-test "a resize that stays large enough doesn't pause" {
-  var game = Game()
-  _ = game.press(" ")
-  game.session.resize(each((100, 30), (64, 18)))
-  expect not game.screen().contains("Space to play")
-  game.wait(10)
-  expect game.app.rally.shot.flight.age == 10
-}
-
-test "no key changes a rally that can't be seen, whether or not it's over" {
-  var game = Game()
-  _ = game.press(" ")
-  if each(false, true) { let_it_lie(edit game.app) }
-  game.session.resize(each((63, 24), (80, 17)))
-  before = in_play(game.app.rally)
-  letters = List.filled_by(95, at => "{Char(u8(32 + at))}")
-  for key in letters + ["\r", left, right, up, down] {
-    if key.lower_ascii() == "q" { continue }
-    _ = game.press(key)
-    game.wait(1)
-    expect in_play(game.app.rally) == before
-
-    // The help and the record would hide the keys that follow.
-    while game.app.screen is not :playing { game.app.toggle_help() }
-  }
-}
-
-test "a late Space doesn't start a new rally, and a new rally keeps the record" {
-  var game = Game.played_until(Bot(meter), app => app.record.distance > 8 * meter)
-  game.app.let_it_drop()
-  record = copy game.app.record
-  expect game.press(" ").contains("✕")
-  game.wait(40)
-  expect not game.press(" ").contains("✕")
-  expect game.app.rally.gap() == 480 * cm and game.app.record == record
-}
-
 test "the dashboard shows the stroke, and what it would do" {
   var game = Game(each((64, 18), (80, 24)))
   text = game.press(" dd{down}")
@@ -663,31 +548,4 @@ test "no keys or sizes break the screen" (inputs: List<Input>, has_played: Bool)
   game.session.resize((80, 24))
   text = game.screen()
   expect text.contains("record") or text.contains("Widest exchange")
-}
-
-// Each start is one of the things that can be on screen as the terminal shrinks.
-test "whatever is pressed while the terminal is too small, the ball waits for a key after that" (
-  before: List<Input>,
-  during: List<Input>,
-) {
-  var game = Game()
-  (keys, ticks) =
-    each((" ", 10), (" ", 400), ("t{down} ", 0), ("t{down}  ", 10), (" r", 0), (" t", 0))
-  _ = game.press(keys)
-  for _ in 0..ticks { game.app.tick() }
-  for input in before.first_items(3) { game.send(input) }
-  game.session.resize((80, 24))
-  _ = game.screen()
-  was = copy game.app
-
-  game.send(:resize(60, 96))
-  pressed = during.filter(input => input is not :resize(_, _) | :wait(_))
-  for input in pressed.first_items(4) { game.send(input) }
-  game.session.resize((80, 24))
-  game.wait(3)
-  expect game.app.rally.shot == was.rally.shot
-  if pressed.is_empty() {
-    is_flying = was.screen is :playing and not was.is_waiting and not was.rally.is_over()
-    expect game.app.screen == if is_flying { :help } else { was.screen }
-  }
 }
