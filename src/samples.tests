@@ -1,5 +1,6 @@
 // Records for tests that can't afford to play one in each run.
 import codec
+import ./bot
 import ./record { Record, Shot }
 import ./record_bytes
 
@@ -14,6 +15,13 @@ pub fn first_saved() -> List<u8> { codec.from_hex(first_saved_hex) else panic("t
 pub fn widened_by(length: Int) -> Record {
   first = record_bytes.decode(first_saved()) else panic("it wasn't read")
   shots = first.shots.map(shot => Shot { ..shot, player_feet: shot.player_feet + length })
+  Record.of_rally(shots) else panic("that's an exchange")
+}
+
+// A record of just this width, from real shots with the player moved.
+pub fn record_of_width(distance: Int) -> Record {
+  shots =
+    bot.record_of(1).shots.map(shot => Shot { ..shot, player_feet: distance - shot.partner_feet })
   Record.of_rally(shots) else panic("that's an exchange")
 }
 
