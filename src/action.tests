@@ -4,6 +4,7 @@ import ./court { meter }
 import ./driver { Driven }
 import ./frames { Mark }
 import ./screen { Game, up }
+import ./stroke { Stroke }
 
 // Whether each half row is filled, in a column of a picture that has no backdrop.
 fn solid_halves(frame: tui.Frame, column: Int) -> List<Bool> {
@@ -91,4 +92,26 @@ test "a shot that would fail is marked, and says why" {
   marks = frames.marks(game.frame()).filter(mark => mark.color == bad_color)
   expect marks.any(mark => mark.letter == '!') and marks.any(mark => mark.is_dots())
   expect not game.meter().has('█')
+}
+
+test "a partner who is stretched says Oof! for 1.2 s, and one who isn't says nothing" {
+  (stroke, is_stretched) =
+    each((Stroke { lift: 2, spin: 3 }, true), (Stroke { lift: 5, spin: 0 }, false))
+  var game = Game()
+  _ = game.press(" ")
+  game.hit_with(stroke)
+  game.finish_shot()
+  expect game.top_line().contains("   1 return   ")
+  for tick in 0..70 {
+    is_shown = is_stretched and tick < 60
+    expect game.screen().contains("Oof!") == is_shown
+    if is_shown {
+      (marks, lens) = (frames.marks(game.frame(), top: 1), game.lens())
+      start = marks.first_where(mark => mark.letter == 'O') else panic("it isn't in the picture")
+      expect start.column == lens.column(game.app.rally.partner_feet)
+      expect start.row < lens.row(175 * cm)
+    }
+
+    game.wait(1)
+  }
 }

@@ -12,6 +12,19 @@ test "the dashboard shows the stroke, and what it would do" {
   expect not text.contains("…")
 }
 
+test "on the opening feed, the outlook says how far a shot would move the partner, if at all" {
+  (lift, spin, outlook) = each(
+    (3, -2, "This shot keeps your partner in place."),
+    (3, -3, "This shot brings your partner 0.3 m in."),
+    (7, -1, "This shot draws your partner 0.1 m back."),
+  )
+
+  var game = Game()
+  _ = game.press(" ")
+  game.choose(Stroke { lift, spin })
+  expect game.commentary() == outlook
+}
+
 test "the key hints after a miss mention T" {
   var game = Game((64, 18))
   _ = game.press(" ")

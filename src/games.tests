@@ -215,6 +215,21 @@ test "without --record, it's kept in the usual place for saved data" {
   })
 }
 
+test "XDG_DATA_HOME comes before LOCALAPPDATA, and that comes before HOME" {
+  (setting, path) = each(
+    ("XDG_DATA_HOME=/data", "/data/longest-rally/record"),
+    ("XDG_DATA_HOME=", "/local/longest-rally/record"),
+  )
+
+  settings: List<Text> = ["HOME=/home/ann", "LOCALAPPDATA=/local", setting]
+  scenarios.run(main_in_known_wind, autostart: false, settings: settings, () => {
+    game = start_game("")
+    played = play(game, 1)
+    expect quit(game) == 0 and saved_record(path) == played
+    expect main_host().edit_disk(disk => disk.files.size) == 1
+  })
+}
+
 test "of two games on one file, the wider record stays, whichever quits first" {
   set_time_limit(120s)
   order = each("wide first", "narrow first", "at once")
@@ -331,6 +346,23 @@ test "by the time that a rally is seen to end, its record outlasts a kill or a p
     expect not game.terminal_output().contains("not saved")
     if is_power_cut { power_loss() } else { game.signal(:kill) }
     expect screen(start_game()).contains("record 4.8 m")
+  })
+}
+
+test "a wider record that's set while the last is still being saved is saved too" {
+  on_a_machine(() => {
+    game = start_game()
+    set_disk_fault(:slow(2s))
+    played = play(game, 481 * cm)
+    expect press(game, "p").contains("record {words.meters(played.distance)} ★")
+    expect read_file_bytes("a/b/mine") is none
+
+    // The save that was under way is the first exchange's.
+    expect becomes_true(10s, () => read_file_bytes("a/b/mine") is not none)
+    expect saved_record().distance == 480 * cm
+    wait(20s)
+    expect saved_record() == played and game.exit_code() is none
+    expect not screen(game).contains("Record not saved")
   })
 }
 

@@ -103,3 +103,26 @@ test "whatever is pressed while the terminal is too small, the ball waits for a 
     expect game.app.screen == if is_flying { :help } else { was.screen }
   }
 }
+
+test "with the feed in the air, ? or Escape pauses, and then plays on" {
+  var game = Game()
+  is_escape = each(false, true)
+  _ = game.press(" ")
+  game.wait(10)
+  for (is_paused, age) in [(true, 10), (false, 20)] {
+    text = if is_escape { game.escape() } else { game.press("?") }
+    game.wait(10)
+    expect text.contains("Space to play") == is_paused and game.app.rally.shot.flight.age == age
+  }
+}
+
+test "Escape goes from the record to the pause screen, or back to a rally that's over" {
+  var game = Game()
+  is_over = each(false, true)
+  _ = game.press(" ")
+  if is_over { game.let_it_drop() }
+  before = if is_over { game.screen() } else { game.press("p") }
+  expect before.contains("Space to play") == not is_over
+  if not is_over { _ = game.press("p") }
+  expect game.press("r").contains("No record yet") and game.escape() == before
+}
