@@ -117,7 +117,7 @@ pub fn draw(edit picture: Picture, lens: Lens, game: Rally, preview: Preview?) {
     )
   }
 
-  if game.was_stretched and flight.hitter is :partner and flight.age < 60 {
+  if game.notes.was_stretched and flight.age < 60 {
     draw_mark(
       edit picture,
       lens,

@@ -69,8 +69,8 @@ pub fn can_get_to(start: Rally, held: Move? = none) -> Bool {
   goal = coach.stand(game) else return false
   game.steer_until(
     now => if now.shot.flight.age <= 25 { held } else { step_toward(goal, now) },
-    now => now.was_in_reach or now.is_over(),
+    now => now.notes.was_in_reach() or now.is_over(),
   )
 
-  game.was_in_reach
+  game.notes.was_in_reach()
 }

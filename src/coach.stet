@@ -99,9 +99,8 @@ fn middle(safe: [Timing]) -> Timing? { safe.get(safe.size / 2) }
 
 // Returns none unless the last shot is the player's, and the meter had a solid part for it.
 pub fn verdict(game: Rally) -> Verdict? {
+  swing = try game.notes.timing
   flight = game.shot.flight
-  if flight.hitter is :partner { return none }
-  swing = game.timing else panic("the player's shot has a timing")
   judge(swing, safe_timings(game.shot.stroke, flight.launch.at, flight.air.wind))
 }
 

@@ -9,7 +9,7 @@ test "a swing at the advised moment flies as the preview showed" {
   if each(false, true) { game.step_in() }
   shown = preview(game, chosen) else panic("there's no preview")
   game.hit_with(chosen, shown.timing)
-  expect game.timing == shown.timing and game.shot.flight.launch == shown.flight.launch
+  expect game.notes.timing == shown.timing and game.shot.flight.launch == shown.flight.launch
   expect stand(game) is none and preview(game, game.stroke) is none
 }
 
@@ -36,15 +36,15 @@ test "the advice allows for a player who is still running as the ball arrives" {
   var waiting = Rally(1), player = Bot(meter)
   returns = each(0, 3, 11)
   waiting.play_until(player, now => now.returns.size == returns)
-  while not waiting.was_in_reach {
+  while not waiting.notes.was_in_reach() {
     for move in [Move.step_back, Move.step_in] {
       var game = copy waiting
       game.make_move(move)
       meeting = approach(game) else continue
       for _ in 0..meeting.ticks + rally.sweet_tick { game.tick() }
-      expect not game.was_in_reach
+      expect not game.notes.was_in_reach()
       game.tick()
-      expect game.was_in_reach and game.shot.flight.ball.at == meeting.at
+      expect game.notes.was_in_reach() and game.shot.flight.ball.at == meeting.at
     }
 
     expect not waiting.is_over()

@@ -78,6 +78,6 @@ test "a player who is too far back is never told to move back, even as the ball 
     expect not game.screen().contains("Move back")
   }
 
-  expect not game.app.rally.was_in_reach
+  expect not game.app.rally.notes.was_in_reach()
   expect -game.app.rally.shot.flight.ball.at.x > game.app.rally.player_feet
 }

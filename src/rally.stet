@@ -6,6 +6,7 @@ import ./court { Point, Side, cm }
 import ./flight { Flight, a_tick_later }
 import ./partner
 import ./record { Shot }
+import ./shot_notes { ShotNotes }
 import ./stroke { Lift, Stroke, Timing }
 
 pub const starting_stand = 240 * cm
@@ -28,6 +29,7 @@ pub type Move = step_back | step_in | more_lift | less_lift | more_spin | less_s
 
 pub type Rally {
   pub readonly shot: Shot,  // the one in the air, or the last if the rally is over
+  pub readonly notes: ShotNotes = ShotNotes.for_partner(was_stretched: false),  // on that shot
   pub readonly is_feed: Bool = true,
   pub readonly returns: List<Shot> = [],
   pub readonly player_feet: Int,
@@ -35,19 +37,16 @@ pub type Rally {
   pub readonly partner_feet: Int,
   pub readonly stroke: Stroke = starting_stroke,
   pub readonly swing_age: Size? = none,
-  pub readonly timing: Timing? = none,       // of the player's last hit
-  pub readonly was_stretched: Bool = false,  // at the partner's last hit
-  pub readonly was_in_reach: Bool = false,   // whether the player could have hit this ball
-  pub readonly was_too_early: Bool = false,  // whether they'd already spent a swing on it by then
-  pub readonly is_deep: Bool = false,        // whether it got behind its receiver above the waist
   pub readonly wind: Wind = 0,
-  has_swung: Bool = false,  // since the last hit
   gusts: random.Rng,
 }
   // Only a shot with exactly one bounce, on the far half, is counted.
   claim every counted in @returns {
     counted.flight.bounces.size == 1 and counted.flight.bounces[0] != counted.flight.hitter
   }
+
+  // Each of the player's shots has a timing to comment on, and no other shot has.
+  claim (@notes.timing is not none) == (@shot.flight.hitter is :player)
 
   // The player is never in the table, which the claims on the partner's aim take for granted.
   claim @player_feet >= athlete.nearest_stand and @player_goal >= athlete.nearest_stand
@@ -125,7 +124,10 @@ pub fn Rally.change_spin(edit self, by: Int) {
 }
 
 pub fn Rally.swing(edit self) {
-  if @swing_age is none { (@swing_age, @has_swung) = (0, true) }
+  if @swing_age is none {
+    @swing_age = 0
+    @notes.note_swing()
+  }
 }
 
 pub fn Rally.tick(edit self) {
@@ -155,13 +157,13 @@ pub fn Rally.tick(edit self) {
   // A new shot is stored with the stroke that made it: the player's choice, or the partner's own.
   claim if hitter is :partner and @shot.flight.hitter is :player {
     @shot.stroke == old @stroke
-      and @timing is some(timing)
+      and @notes.timing is some(timing)
       and (old @swing_age) == sweet_tick + timing
       and @shot.flight == @shot.stroke.hit_by_player(arriving.ball.at, timing, @wind)
   }
 
   claim if hitter is :player and @shot.flight.hitter is :partner {
-    wanted = partner.wanted_stand(@partner_feet, @player_feet, @was_stretched)
+    wanted = partner.wanted_stand(@partner_feet, @player_feet, @notes.was_stretched)
     reply = partner.reply(arriving.ball.at, wanted, @wind)
     @shot.stroke == reply.stroke and @shot.flight == reply.flight
   }
@@ -203,48 +205,49 @@ pub fn Rally.player_feet_after(self, ticks: Size) -> Int {
 }
 
 fn Rally.play(edit self) {
-  was_high = @shot.flight.ball.at.y > athlete.waist
+  was_at = @shot.flight.ball.at
   @shot.flight.advance()
   @player_feet = @player_feet_after(1)
   receiver = @shot.flight.hitter.other()
   if receiver is :partner { @partner_feet = partner.chase(@partner_feet, @shot.flight) }
-
-  // Where it lands won't tell, since a fast ball that's too short skims past at the ankles.
-  if was_high {
-    @is_deep = receiver.outward(@shot.flight.ball.at.x) > @feet(receiver)
-  }
+  @notes.note_tick(was_at, @shot.flight, @feet(receiver))
 
   if @is_over() { return @count_return() }
   if not @shot.flight.is_playable() { return }
   if not athlete.can_reach(receiver, @feet(receiver), @shot.flight.ball.at) { return }
   match receiver {
-    :player => @player_hits()
+    :player => if @swing_timing() is some(timing) {
+      @player_hits(timing)
+    } else {
+      @notes.note_miss()
+    }
     :partner => @partner_hits()
   }
 }
 
-fn Rally.player_hits(edit self) {
-  // If the swing can still meet the ball, the hit clears these again.
-  (@was_in_reach, @was_too_early) = (true, @has_swung)
-  age = @swing_age else return
-  timing = Timing.of(age - sweet_tick) else return
-  @timing = timing
-  @hit(@stroke, @stroke.hit_by_player(@shot.flight.ball.at, timing, @wind))
+// How early the swing was, if one is under way that can still meet the ball.
+fn Rally.swing_timing(self) -> Timing? { Timing.of((try @swing_age) - sweet_tick) }
+
+fn Rally.player_hits(edit self, timing: Timing) {
+  flight = @stroke.hit_by_player(@shot.flight.ball.at, timing, @wind)
+  @hit(@stroke, flight, ShotNotes.for_player(timing))
 }
 
 // The wind changes only here, so that the player has a whole flight in which to read it.
 fn Rally.partner_hits(edit self) {
   @wind = Wind.of(@wind + @gusts.between(-2, 2)) else @wind
-  @was_stretched = partner.is_stretched(@partner_feet, @shot.flight)
-  wanted = partner.wanted_stand(@partner_feet, @player_feet, @was_stretched)
+  was_stretched = partner.is_stretched(@partner_feet, @shot.flight)
+  wanted = partner.wanted_stand(@partner_feet, @player_feet, was_stretched)
   reply = partner.reply(@shot.flight.ball.at, wanted, @wind)
-  @hit(reply.stroke, reply.flight)
+  @hit(reply.stroke, reply.flight, ShotNotes.for_partner(was_stretched))
 }
 
-fn Rally.hit(edit self, chosen: Stroke, take flight: Flight) {
+fn Rally.hit(edit self, chosen: Stroke, take flight: Flight, notes: ShotNotes) {
+  proved require (notes.timing is not none) == (flight.hitter is :player)
+
   @count_return()
   @shot = Shot { flight, stroke: chosen, player_feet: @player_feet, partner_feet: @partner_feet }
-  (@is_feed, @was_in_reach, @was_too_early, @has_swung) = (false, false, false, false)
+  (@notes, @is_feed) = (notes, false)
 }
 
 fn Rally.count_return(edit self) {

@@ -7,14 +7,14 @@ import ./driver { Driven }
 // where `wait_for_timing` takes the coach's word for that.
 fn wait_for_ball(edit rally: Rally, early: Int = 0) {
   var ahead = copy rally
-  ahead.wait_until(now => now.was_in_reach)
+  ahead.wait_until(now => now.notes.was_in_reach())
   rally.wait_until(now => now.shot.flight.age == ahead.shot.flight.age - 1 - sweet_tick - early)
 }
 
 test "the feed comes to the player, and isn't a return" {
   var rally = Rally(1)
   rally.let_it_drop()
-  expect rally.was_in_reach and rally.shot.flight.is_good() and rally.returns.is_empty()
+  expect rally.notes.was_in_reach() and rally.shot.flight.is_good() and rally.returns.is_empty()
 }
 
 test "a swing meets the ball from 7 ticks early to 7 ticks late" {
@@ -23,7 +23,7 @@ test "a swing meets the ball from 7 ticks early to 7 ticks late" {
   wait_for_ball(edit rally, early)
   rally.swing()
   rally.finish_shot()
-  expect rally.timing == early and rally.shot.flight.hitter == :player
+  expect rally.notes.timing == early and rally.shot.flight.hitter == :player
 }
 
 test "a swing that's 8 ticks early misses" {
@@ -31,7 +31,7 @@ test "a swing that's 8 ticks early misses" {
   wait_for_ball(edit rally, 8)
   rally.swing()
   rally.let_it_drop()
-  expect rally.was_in_reach and rally.timing is none
+  expect rally.notes.was_in_reach() and rally.is_feed
 }
 
 test "a swing that's too early misses, and another can't start until it's over" {
@@ -41,7 +41,7 @@ test "a swing that's too early misses, and another can't start until it's over" 
   for _ in 0..20 { rally.tick() }
   rally.swing()
   rally.let_it_drop()
-  expect rally.timing is none
+  expect rally.is_feed
 }
 
 test "a player who swings half a second too soon has time to swing again" {
@@ -51,7 +51,7 @@ test "a player who swings half a second too soon has time to swing again" {
   for _ in 0..25 { rally.tick() }
   rally.swing()
   rally.finish_shot()
-  expect rally.timing == 0
+  expect rally.notes.timing == 0
 }
 
 test "each friend's return is counted when its flight is over" {
@@ -228,7 +228,7 @@ test "a player who lobs from 14 m and then holds ← outruns a return that lands
 
 test "a partner who is stretched in play drops the ball short" {
   var rally = Rally(1)
-  rally.play_until(Bot(180 * cm), now => now.was_stretched)
+  rally.play_until(Bot(180 * cm), now => now.notes.was_stretched)
   expect coach.stand(rally) is some(stand) and stand < rally.player_feet - meter
 }
 

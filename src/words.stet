@@ -62,7 +62,10 @@ pub fn outlook(shot: Preview, partner_feet: Int) -> Text {
 pub fn ending(game: Rally) -> Text? {
   flight = game.shot.flight
   cause = try flight.ending
-  if game.was_too_early { return "Too early! Wait for the solid bar before you swing." }
+  if game.notes.miss == :swung_too_early {
+    return "Too early! Wait for the solid bar before you swing."
+  }
+
   if flight.is_good() and cause is :crashed(:ground) { return unreturned(game) }
   if flight.hitter is :partner { return "Your partner's shot {fault(cause)}." }
   if coach.verdict(game) is some(verdict) and verdict is not :sweet {
@@ -74,10 +77,10 @@ pub fn ending(game: Rally) -> Text? {
 
 fn unreturned(game: Rally) -> Text {
   match game.shot.flight.hitter.other() {
-    :partner if game.is_deep => "Too deep! Your partner couldn't get back in time."
+    :partner if game.notes.is_deep => "Too deep! Your partner couldn't get back in time."
     :partner => "Too short! Your partner couldn't get there in time."
-    :player if game.was_in_reach => "You missed. Swing as the marker crosses the solid bar."
-    :player if game.is_deep => "It went over you. Get back to the ▲ next time."
+    :player if game.notes.was_in_reach() => "You missed. Swing as the marker crosses the solid bar."
+    :player if game.notes.is_deep => "It went over you. Get back to the ▲ next time."
     :player => "It dropped in front of you. Get in to the ▲ next time."
   }
 }

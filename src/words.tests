@@ -160,7 +160,7 @@ fn expect_sound_advice(start: Rally, dash: Dash? = none) -> Text? {
     }
 
     game.tick()
-    if game.shot.flight.hitter == receiver or game.was_in_reach { return none }
+    if game.shot.flight.hitter == receiver or game.notes.was_in_reach() { return none }
     is_at_mark = receiver.outward(game.shot.flight.ball.at.x) >= mark - athlete.ideal_lead
     if is_at_mark and was_too_near is none { was_too_near = game.feet(receiver) < mark }
   }
