@@ -83,10 +83,11 @@ pub fn App.tick(edit self) {
   if @rally.is_over() { @ticks_since_end += 1 }
 }
 
-// Until the feed, only the lift and the spin can be changed.
+// Every move comes this way. Until the feed, only the lift and the spin can be changed.
 pub fn App.make_move(edit self, move: Move) {
-  if @is_waiting and move is :step_back | :step_in | :swing { return }
-  @rally.make_move(move)
+  if not @is_waiting or move is :more_lift | :less_lift | :more_spin | :less_spin {
+    @rally.make_move(move)
+  }
 }
 
 // Whether the rally that set the record is still going, and so may widen it.
@@ -109,7 +110,7 @@ pub fn App.act(edit self) {
   } else if @is_waiting {
     @is_waiting = false
   } else if not @rally.is_over() {
-    @rally.swing()
+    @make_move(:swing)
   }
 }
 

@@ -6,7 +6,7 @@ import ./rally { Move }
 test "a swing at the advised moment flies as the preview showed" {
   var game = Rally(1)
   chosen = Stroke { lift: 5, spin: each(0, 3) }
-  if each(false, true) { game.step_in() }
+  if each(false, true) { game.make_move(:step_in) }
   shown = preview(game, chosen) else panic("there's no preview")
   game.hit_with(chosen, shown.timing)
   expect game.notes.timing == shown.timing and game.shot.flight.launch == shown.flight.launch

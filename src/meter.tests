@@ -12,7 +12,7 @@ import ./screen { Game, left, right }
 // What comes of a swing now, as the meter would draw it.
 fn swing_outcome(start: Rally) -> Char {
   var game = copy start
-  game.swing()
+  game.make_move(:swing)
   game.finish_shot()
   if game.is_over() { return '·' }
   if athlete.best_stand(game.shot.flight) is none { '░' } else { '█' }

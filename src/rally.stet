@@ -108,22 +108,22 @@ pub fn Rally.make_move(edit self, move: Move) {
   }
 }
 
-pub fn Rally.step_back(edit self) { @player_goal = @player_feet + step_length }
+fn Rally.step_back(edit self) { @player_goal = @player_feet + step_length }
 
-pub fn Rally.step_in(edit self) {
+fn Rally.step_in(edit self) {
   @player_goal = max(@player_feet - step_length, athlete.nearest_stand)
 }
 
 // At either end of its range, the lift or the spin stays as it is.
-pub fn Rally.change_lift(edit self, by: Int) {
+fn Rally.change_lift(edit self, by: Int) {
   if Lift.of(@stroke.lift + by) is some(lift) { @stroke.lift = lift }
 }
 
-pub fn Rally.change_spin(edit self, by: Int) {
+fn Rally.change_spin(edit self, by: Int) {
   if Spin.of(@stroke.spin + by) is some(spin) { @stroke.spin = spin }
 }
 
-pub fn Rally.swing(edit self) {
+fn Rally.swing(edit self) {
   if @swing_age is none {
     @swing_age = 0
     @notes.note_swing()

@@ -38,7 +38,7 @@ fn ending_after(stroke: Stroke, early: Int = 0) -> Text? {
 fn stands_still(steps_back: Int) -> Text? {
   var game = Rally(1)
   for tick in 0..1000 {
-    if tick % 10 == 0 and tick / 10 < steps_back { game.step_back() }
+    if tick % 10 == 0 and tick / 10 < steps_back { game.make_move(:step_back) }
     game.tick()
   }
 
@@ -214,7 +214,7 @@ fn expect_fair_miss(start: Rally, edit rng: random.Rng) -> Text? {
     if rng.below(odds_of_step) == 0 { game.make_move(move) }
     if rng.below(120) == 0 {
       if is_coming and game.swing_age is none and first_swing is none { first_swing = ticks }
-      game.swing()
+      game.make_move(:swing)
     }
 
     game.tick()
