@@ -10,9 +10,9 @@ import ./stroke { Stroke }
 // wrong, so the ball lies dead for this many ticks.
 const time_to_look = 40
 
-// The record screen holds the position of the shot that it's showing, and the practice list that of
-// the rally that's chosen.
-pub type Screen = help | playing | record(Size) | list(Size)
+// The pause screen shows the help. The record screen holds the position of the shot that it's
+// showing, and the practice list that of the rally that's chosen.
+pub type Screen = paused | playing | record(Size) | list(Size)
 
 pub type App {
   pub readonly rally: Rally,
@@ -20,7 +20,7 @@ pub type App {
   pub readonly is_waiting: Bool = false,  // for Space, before a practice rally's feed
   pub readonly record: Record,
   pub readonly camera: Camera,
-  pub readonly screen: Screen = :help,
+  pub readonly screen: Screen = :paused,
   pub readonly record_to_beat: Int = 0,             // as it stood when this rally began
   practice_stroke: Stroke = rally.starting_stroke,  // as the last practice rally ended
   seed: Int,
@@ -28,7 +28,7 @@ pub type App {
 }
   claim if @screen is :record(shown) { shown == 0 or shown < @record.shots.size }
   claim every method { @record.distance >= old @record.distance }
-  claim every method except [tick, leave, start, act] { @record == old @record }
+  claim every method except [tick, settle_record, quit, start, act] { @record == old @record }
 
   // Leaving a rally changes the record only for a wider exchange, with that rally's own shots.
   claim every method except [tick] {
@@ -90,6 +90,9 @@ pub fn App.make_move(edit self, move: Move) {
   }
 }
 
+// Whether there's a ball that would fly on if the game ran.
+fn App.is_ball_in_air(self) -> Bool { not @is_waiting and not @rally.is_over() }
+
 // Whether the rally that set the record is still going, and so may widen it.
 pub fn App.is_record_rally_on(self) -> Bool {
   @record.distance > @record_to_beat and not @rally.is_over()
@@ -103,26 +106,36 @@ pub fn App.act(edit self) {
     @toggle_record()
   } else if @screen is :list(chosen) {
     @start(@modes()[chosen])
-  } else if @screen is :help {
+  } else if @screen is :paused {
     @screen = :playing
   } else if @can_start_again() {
     @start(@mode)
   } else if @is_waiting {
     @is_waiting = false
-  } else if not @rally.is_over() {
+  } else if @is_ball_in_air() {
     @make_move(:swing)
   }
 }
 
-// Call this as the rally is left, for another or for good. A pause isn't leaving.
-pub fn App.leave(edit self) {
+// Counts what's still to be counted of a rally that's being left.
+fn App.settle_record(edit self) {
+  // The record's screen could be on a shot that a new record doesn't have.
+  proved require @screen is not :record(_)
   claim if @mode is :real {
     not record.both_returned_from(@rally.returns_on_leaving(), @record.distance + 1)
   }
 
-  // The record's screen may be on a shot that a new record doesn't have.
-  @screen = @screen_to_go_back_to()
   if @mode is :real { @record.consider(@rally.returns_on_leaving()) }
+}
+
+// Closes whatever is on the screen, and leaves the present rally for good.
+pub fn App.quit(edit self) {
+  claim if @mode is :real {
+    not record.both_returned_from(@rally.returns_on_leaving(), @record.distance + 1)
+  }
+
+  @screen = :paused
+  @settle_record()
 }
 
 // Leaves the present rally for a new one.
@@ -140,7 +153,8 @@ pub fn App.start(edit self, mode: Mode) {
     not record.both_returned_from((old @rally).returns_on_leaving(), @record.distance + 1)
   }
 
-  @leave()
+  @screen = :playing
+  @settle_record()
   if @mode is :practice(_) { @practice_stroke = @rally.stroke }
   @seed = @seed +% 1
   match mode {
@@ -151,12 +165,12 @@ pub fn App.start(edit self, mode: Mode) {
     }
   }
 
-  (@mode, @is_waiting, @screen) = (mode, mode is :practice(_), :playing)
+  (@mode, @is_waiting) = (mode, mode is :practice(_))
   (@ticks_since_end, @record_to_beat) = (0, @record.distance)
 }
 
-pub fn App.toggle_help(edit self) {
-  @screen = if @screen is :help { :playing } else { :help }
+pub fn App.toggle_pause(edit self) {
+  @screen = if @screen is :paused { :playing } else { :paused }
 }
 
 // Goes to the pause screen if the game is running with a ball in the air.
@@ -166,19 +180,19 @@ pub fn App.pause(edit self) {
     @screen == old @screen
   }
 
-  if @screen is :playing { @screen = @screen_to_go_back_to() }
+  if @screen is :playing and @is_ball_in_air() { @screen = :paused }
 }
 
 // Leaving the record or the list goes to the pause screen if a ball is in the air, so that it's no
 // surprise.
 fn App.screen_to_go_back_to(self) -> Screen {
-  if @rally.is_over() or @is_waiting { :playing } else { :help }
+  if @is_ball_in_air() { :paused } else { :playing }
 }
 
 pub fn App.toggle_record(edit self) {
   @screen = match @screen {
     :record(_) => @screen_to_go_back_to()
-    :help | :playing | :list(_) => :record(max(@record.shots.size - 1, 0))
+    :paused | :playing | :list(_) => :record(max(@record.shots.size - 1, 0))
   }
 }
 
@@ -194,7 +208,7 @@ pub fn App.modes(self) -> List<Mode> { practice.modes(@record.distance) }
 pub fn App.toggle_list(edit self) {
   @screen = match @screen {
     :list(_) => @screen_to_go_back_to()
-    :help | :playing | :record(_) =>
+    :paused | :playing | :record(_) =>
       :list(@modes().find(@mode) else panic("the record never shrinks, so nor does the list"))
   }
 }

@@ -60,7 +60,7 @@ test "leaving the record pauses the game only if a ball is in the air" {
   if is_over { app.let_it_drop() }
   app.toggle_record()
   app.toggle_record()
-  expect app.screen == if is_over { :playing } else { :help }
+  expect app.screen == if is_over { :playing } else { :paused }
 }
 
 // The widest exchange in these returns, which are the gaps at each hit in turn.

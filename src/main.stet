@@ -38,7 +38,7 @@ fn play(edit app: App) -> ui.Ending {
     })
   })
 
-  app.leave()
+  app.quit()
   saver.offer(app.record)
   ending
 }

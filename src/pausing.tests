@@ -14,7 +14,7 @@ test "nothing moves while the game is paused" {
 
 test "a terminal that's too small pauses the game, and can still quit" {
   var game = Game(each((63, 24), (80, 17)))
-  expect game.press("p").contains("paused") and game.app.screen is :help
+  expect game.press("p").contains("paused") and game.app.screen is :paused
   game.wait(10)
   _ = game.press("q")
   expect game.app.rally.shot.flight.age == 0 and game.session.has_quit()
@@ -73,7 +73,7 @@ test "no key changes a rally that can't be seen, whether or not it's over" {
     expect in_play(game.app.rally) == before
 
     // The help and the record would hide the keys that follow.
-    while game.app.screen is not :playing { game.app.toggle_help() }
+    while game.app.screen is not :playing { game.app.toggle_pause() }
   }
 }
 
@@ -100,7 +100,7 @@ test "whatever is pressed while the terminal is too small, the ball waits for a 
   expect game.app.rally.shot == was.rally.shot
   if pressed.is_empty() {
     is_flying = was.screen is :playing and not was.is_waiting and not was.rally.is_over()
-    expect game.app.screen == if is_flying { :help } else { was.screen }
+    expect game.app.screen == if is_flying { :paused } else { was.screen }
   }
 }
 

@@ -76,7 +76,7 @@ fn press(edit app: App, key: tui.Key, has_room: Bool) -> Bool {
     :escape if app.screen is :list(_) => app.toggle_list()
     :up if app.screen is :list(_) => app.browse_list(-1)
     :down if app.screen is :list(_) => app.browse_list(1)
-    :char('p') | :char('?') | :escape => app.toggle_help()
+    :char('p') | :char('?') | :escape => app.toggle_pause()
     else => return has_room and app.screen is :playing and press_in_rally(edit app, lowered)
   }
 
@@ -109,7 +109,7 @@ fn show_rally(app: App, columns: Int) {
   })
 
   dashboard.show_controls(app, preview, columns)
-  if app.screen is :help {
+  if app.screen is :paused {
     ui.overlay(:center, width: :fixed(60), () => {
       ui.panel("The Longest Rally", padding: (1, 0), () => ui.text(help))
     })

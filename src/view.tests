@@ -24,7 +24,7 @@ test "every screen mentions T and fits 64 by 18, even with the record unsaved" {
   expect text.contains(hint) and not text.contains("…")
   expect text.contains("Record not saved") == is_unsaved
   if game.app.screen is :list(_) { expect text.contains("▸ 80 m") }
-  if game.app.screen is :help {
+  if game.app.screen is :paused {
     expect text.contains("Q to quit") and text.contains("record 133.0 m")
   }
 }
