@@ -30,11 +30,13 @@ fn play(edit app: App) -> ui.Ending {
   options = ui.Options { uses_mouse: false, redraw_on: saver.changed }
   ending = sockets.receive_signals([:cont], resumes => {
     ui.run(edit app, options, (edit draft, edit provider) => with ui.View = edit provider {
-      // The view sees Ctrl-Z, but not a stop that comes from outside.
-      if resumes.next(wait: 0s) is not none { draft.pause() }
       saver.offer(draft.record)
       if not draft.is_record_rally_on() { saver.catch_up() }
-      view.show(edit draft, is_unsaved: Saves.status() is :overdue)
+      view.show(
+        edit draft,
+        is_unsaved: Saves.status() is :overdue,
+        was_stopped: () => resumes.next(wait: 0s) is not none,
+      )
     })
   })
 

@@ -26,8 +26,10 @@ pub fn Game.new(size: (Int, Int) = (80, 24), saved: Record = Record.new(), seed:
   game
 }
 
-pub fn Game.frame(edit self) -> tui.Frame {
-  @session.render((edit provider) => with ui.View = edit provider { view.show(edit @app) })
+pub fn Game.frame(edit self, is_unsaved: Bool = false) -> tui.Frame {
+  @session.render((edit provider) => with ui.View = edit provider {
+    view.show(edit @app, is_unsaved, was_stopped: () => false)
+  })
 }
 
 pub fn Game.screen(edit self) -> Text { @frame().text() }

@@ -1,11 +1,10 @@
-// What the screen shows, and what each key does.
+// What the screen shows.
 import extra/term_ui as ui
-import extra/tui
 import ./action
 import ./app { App }
-import ./ball
 import ./camera { Lens }
 import ./coach
+import ./controls
 import ./dashboard
 import ./picture { Picture }
 import ./practice_screen
@@ -29,29 +28,17 @@ const help = """
   Space to play, P to pause, R for the record, Q to quit
   """
 
-// This runs again after every key or timer, so the state changes only inside a handler. The
-// exception is pausing, which it does no harm to repeat.
-pub fn show(edit app: App, is_unsaved: Bool = false) {
+// `was_stopped` says whether the program has been stopped and resumed since it was last asked. It's
+// a function because `with_size` doesn't run its children every time, and a stop mustn't be missed.
+pub fn show(edit app: App, is_unsaved: Bool, was_stopped: fn() -> Bool) {
   ui.with_size((columns, rows) => {
     has_room = columns >= least_columns and rows >= least_rows
-    ui.intercept_keys(event => {
-      // The key is passed on, to suspend the program.
-      if event is :key(:char('z'), :ctrl) { app.pause() }
-      event is :key(key, :plain) and press(edit app, key, has_room)
-    })
-
-    if not has_room {
-      app.pause()
-      ui.text("The game is paused until the terminal is at least {least_columns} by {least_rows}.")
+    controls.take_input(edit app, has_room, was_stopped())
+    if has_room {
+      controls.run_clock(edit app)
+      show_screen(app, columns)
     } else {
-      if app.screen is :playing and ui.every("tick", 1s / ball.ticks_per_second) { app.tick() }
-      if app.screen is :record(shown) {
-        record_screen.show(app.record, shown)
-      } else if app.screen is :list(chosen) {
-        practice_screen.show(app.modes(), chosen)
-      } else {
-        show_rally(app, columns)
-      }
+      ui.text("The game is paused until the terminal is at least {least_columns} by {least_rows}.")
     }
 
     if is_unsaved {
@@ -60,41 +47,16 @@ pub fn show(edit app: App, is_unsaved: Bool = false) {
   })
 }
 
-// Returns false for a key that does nothing. Without room to show the rally, none changes it.
-fn press(edit app: App, key: tui.Key, has_room: Bool) -> Bool {
-  lowered: tui.Key = if key is :char(letter) { :char(letter.lower_ascii()) } else { key }
-  match lowered {
-    :char('q') => ui.quit()
-    :char(' ') | :enter if has_room => app.act()
-    :char('r') => app.toggle_record()
-    :escape if app.screen is :record(_) => app.toggle_record()
-    :left if app.screen is :record(_) => app.browse_record(-1)
-    :right if app.screen is :record(_) => app.browse_record(1)
-    :down if app.screen is :record(_) => app.browse_record(-10)
-    :up if app.screen is :record(_) => app.browse_record(10)
-    :char('t') => app.toggle_list()
-    :escape if app.screen is :list(_) => app.toggle_list()
-    :up if app.screen is :list(_) => app.browse_list(-1)
-    :down if app.screen is :list(_) => app.browse_list(1)
-    :char('p') | :char('?') | :escape => app.toggle_pause()
-    else => return has_room and app.screen is :playing and press_in_rally(edit app, lowered)
+fn show_screen(app: App, columns: Int) {
+  match app.screen {
+    :record(shown) => record_screen.show(app.record, shown)
+    :list(chosen) => practice_screen.show(app.modes(), chosen)
+    :playing => show_rally(app, columns)
+    :paused => {
+      show_rally(app, columns)
+      show_help()
+    }
   }
-
-  true
-}
-
-fn press_in_rally(edit app: App, key: tui.Key) -> Bool {
-  match key {
-    :left => app.make_move(:step_back)
-    :right => app.make_move(:step_in)
-    :up | :char('w') => app.make_move(:more_lift)
-    :down | :char('s') => app.make_move(:less_lift)
-    :char('d') => app.make_move(:more_spin)
-    :char('a') => app.make_move(:less_spin)
-    else => return false
-  }
-
-  true
 }
 
 fn show_rally(app: App, columns: Int) {
@@ -109,9 +71,10 @@ fn show_rally(app: App, columns: Int) {
   })
 
   dashboard.show_controls(app, preview, columns)
-  if app.screen is :paused {
-    ui.overlay(:center, width: :fixed(60), () => {
-      ui.panel("The Longest Rally", padding: (1, 0), () => ui.text(help))
-    })
-  }
+}
+
+fn show_help() {
+  ui.overlay(:center, width: :fixed(60), () => {
+    ui.panel("The Longest Rally", padding: (1, 0), () => ui.text(help))
+  })
 }

@@ -18,9 +18,7 @@ test "every screen mentions T and fits 64 by 18, even with the record unsaved" {
 
   is_unsaved = each(false, true)
   _ = game.press(keys)
-  text = game.session
-    .render((edit provider) => with ui.View = edit provider { show(edit game.app, is_unsaved) })
-    .text()
+  text = game.frame(is_unsaved).text()
   expect text.contains(hint) and not text.contains("…")
   expect text.contains("Record not saved") == is_unsaved
   if game.app.screen is :list(_) { expect text.contains("▸ 80 m") }

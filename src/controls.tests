@@ -1,4 +1,4 @@
-// What the keys do in a rally, and how fast the game runs.
+// What the keys do in a rally, and how fast the game runs. Pausing has a file of its own.
 import ./bot { Bot }
 import ./court { cm, meter }
 import ./driver { Driven }
