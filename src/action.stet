@@ -5,6 +5,7 @@ import ./coach { Preview }
 import ./court { Point, Side, cm }
 import ./picture { Picture }
 import ./rally { Rally }
+import ./stroke { half_bar }
 
 pub const ball_color: Color = :rgb(255, 170, 40)
 pub const bad_color: Color = :rgb(255, 96, 96)
@@ -82,7 +83,7 @@ fn pose_of(game: Rally, side: Side) -> Pose {
   if game.is_over() or (game.is_feed and flight.age == 0) { return :ready }
   if flight.hitter == side and flight.age < 12 { return :follow_through }
   if side is :player and game.swing_age is some(age) {
-    return if age < rally.sweet_tick { :backswing } else { :follow_through }
+    return if age < half_bar { :backswing } else { :follow_through }
   }
 
   is_about_to_hit = side is :partner
@@ -107,7 +108,7 @@ pub fn draw(edit picture: Picture, lens: Lens, game: Rally, preview: Preview?) {
     draw_arc(edit picture, lens, flight.arc().last_items(trail_ticks), trail_color)
     is_time = preview is some(shot)
       and coach.approach(game) is some(meeting)
-      and shot.safe.any(timing => timing == meeting.ticks)
+      and shot.solid.any(timing => timing == meeting.ticks)
     draw_mark(
       edit picture,
       lens,

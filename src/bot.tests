@@ -43,7 +43,7 @@ fn Bot.choose(edit self, game: Rally) {
       stroke = Stroke { lift, spin }
       shot = coach.preview(game, stroke) else continue
       stand = shot.stand else continue
-      cost = (stand - game.partner_feet - @step).abs() - shot.safe.size * 15 * cm
+      cost = (stand - game.partner_feet - @step).abs() - shot.solid.size * 15 * cm
       if cost < least_cost {
         (@plan, @early, least_cost) = (stroke, shot.timing + slip, cost)
       }

@@ -1,20 +1,25 @@
 // What the screen tells the player about the ball that's coming, and about the shot they've chosen.
 // None of this changes the rally.
+//
+// The meter's bar has the timings at which a swing meets the ball. Its solid part has those at
+// which the chosen stroke would be playable. The dotted arc is for the middle of the solid part,
+// which is also what "Sweet" means, and that needn't be the middle of the bar.
 import ./athlete
 import ./ball { Wind }
 import ./court { Obstacle, Point }
 import ./flight { Flight }
 import ./rally { Rally }
-import ./stroke { Stroke, Timing }
+import ./stroke { Stroke, Timing, half_bar }
 
-// A swing that starts in `ticks` ticks is perfectly timed, and meets the ball `at` this point.
+// A swing that starts in `ticks` ticks is in the middle of the bar, and meets the ball `at` this
+// point.
 pub data Approach { ticks: Int, at: Point }
 
-// `safe` has the timings at which the chosen stroke would be playable, from late to early. `flight`
-// is the whole shot at the middle one of those, and `stand` is where that would send the partner.
+// `solid` is the solid part, from late to early, and `timing` is its middle. `flight`
+// is the whole shot for that swing, and `stand` is where that would send the partner.
 // If the timing is tight, `hazard` is what a swing just outside it would hit.
 pub data Preview {
-  safe: List<Timing>,
+  solid: List<Timing>,
   timing: Timing,
   flight: Flight,
   stand: Int?,
@@ -24,8 +29,8 @@ pub data Preview {
 // How a swing compares with the one that the dotted arc was for.
 pub type Verdict = very_late | late | sweet | early | very_early
 
-// With fewer safe timings than this, another lift may be the better choice.
-const roomy_timings = 8
+// With a solid part that's narrower than this, another lift may be the better choice.
+const roomy_width = 8
 
 // There's nothing more to advise once the ball has dropped too low to hit.
 fn is_incoming(game: Rally) -> Bool {
@@ -46,7 +51,7 @@ pub fn approach(game: Rally) -> Approach? {
     flight.advance()
     feet = game.player_feet_after(ticks + 1)
     if flight.is_playable() and athlete.can_reach(:player, feet, flight.ball.at) {
-      return Approach { ticks: ticks - rally.sweet_tick, at: flight.ball.at }
+      return Approach { ticks: ticks - half_bar, at: flight.ball.at }
     }
 
     ticks += 1
@@ -71,56 +76,56 @@ pub fn preview(game: Rally, chosen: Stroke) -> Preview? {
     Point { x: athlete.ideal_lead - (try stand(game)), y: athlete.waist }
   }
 
-  safe = safe_timings(chosen, from, game.wind)
-  timing = middle(safe) else 0
+  solid = solid_part(chosen, from, game.wind)
+  timing = middle(solid) else 0
   flight = chosen.hit_by_player(from, timing, game.wind)
-  hazard = if safe.size < roomy_timings {
-    hazard_beside(safe, chosen, from, game.wind)
+  hazard = if solid.size < roomy_width {
+    hazard_beside(solid, chosen, from, game.wind)
   } else {
     none
   }
 
-  Preview { safe, timing, stand: athlete.best_stand(flight), flight: flight.played_out(), hazard }
+  Preview { solid, timing, stand: athlete.best_stand(flight), flight: flight.played_out(), hazard }
 }
 
-// The meter's solid part, from late to early.
-fn safe_timings(chosen: Stroke, from: Point, wind: Wind) -> List<Timing> {
-  var safe = List<Timing>()
-  for timing in -7..=7 {
+// From late to early.
+fn solid_part(chosen: Stroke, from: Point, wind: Wind) -> List<Timing> {
+  var solid = List<Timing>()
+  for timing in -half_bar..=half_bar {
     if athlete.best_stand(chosen.hit_by_player(from, timing, wind)) is not none {
-      safe.push(timing)
+      solid.push(timing)
     }
   }
 
-  safe
+  solid
 }
 
-fn middle(safe: [Timing]) -> Timing? { safe.get(safe.size / 2) }
+fn middle(solid: [Timing]) -> Timing? { solid.get(solid.size / 2) }
 
 // Returns none unless the last shot is the player's, and the meter had a solid part for it.
 pub fn verdict(game: Rally) -> Verdict? {
   swing = try game.notes.timing
   flight = game.shot.flight
-  judge(swing, safe_timings(game.shot.stroke, flight.launch.at, flight.air.wind))
+  judge(swing, solid_part(game.shot.stroke, flight.launch.at, flight.air.wind))
 }
 
-fn judge(swing: Timing, safe: [Timing]) -> Verdict? {
-  claim (result is none) == safe.is_empty()
+fn judge(swing: Timing, solid: [Timing]) -> Verdict? {
+  claim (result is none) == solid.is_empty()
 
   // Advice always leads toward the middle of the solid part, and a swing outside it is never sweet.
-  claim if result is some(:early | :very_early) { swing > safe[safe.size / 2] }
-  claim if result is some(:late | :very_late) { swing < safe[safe.size / 2] }
-  claim if result is some(:sweet) { safe.has(swing) }
+  claim if result is some(:early | :very_early) { swing > solid[solid.size / 2] }
+  claim if result is some(:late | :very_late) { swing < solid[solid.size / 2] }
+  claim if result is some(:sweet) { solid.has(swing) }
 
-  ticks_early = swing - try middle(safe)
-  if ticks_early.abs() <= 1 and safe.has(swing) { return :sweet }
+  ticks_early = swing - try middle(solid)
+  if ticks_early.abs() <= 1 and solid.has(swing) { return :sweet }
   if ticks_early >= 5 { return :very_early }
   if ticks_early <= -5 { return :very_late }
   if ticks_early > 0 { :early } else { :late }
 }
 
-fn hazard_beside(safe: [Timing], chosen: Stroke, from: Point, wind: Wind) -> Obstacle? {
-  for outside in [Int(try safe.first()) - 1, Int(try safe.last()) + 1] {
+fn hazard_beside(solid: [Timing], chosen: Stroke, from: Point, wind: Wind) -> Obstacle? {
+  for outside in [Int(try solid.first()) - 1, Int(try solid.last()) + 1] {
     flight = chosen.hit_by_player(from, Timing.of(outside) else continue, wind).played_out()
     if flight.ending is some(:crashed(obstacle)) and obstacle is :net | :rafter | :wall {
       return obstacle

@@ -41,7 +41,7 @@ test "the advice allows for a player who is still running as the ball arrives" {
       var game = copy waiting
       game.make_move(move)
       meeting = approach(game) else continue
-      for _ in 0..meeting.ticks + rally.sweet_tick { game.tick() }
+      for _ in 0..meeting.ticks + half_bar { game.tick() }
       expect not game.notes.was_in_reach()
       game.tick()
       expect game.notes.was_in_reach() and game.shot.flight.ball.at == meeting.at

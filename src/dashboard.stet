@@ -5,10 +5,10 @@ import ./action
 import ./app { App }
 import ./coach { Preview }
 import ./rally { Rally }
-import ./stroke { Stroke }
+import ./stroke { Stroke, half_bar }
 import ./words
 
-// The meter has a column for each tick, from this many before a perfect swing.
+// The meter has a column for each tick, from this many before the middle of its bar.
 const meter_lead = 44
 
 pub fn muted(text: Str) -> Run { Run { text, style: Style { dim: true } } }
@@ -78,13 +78,13 @@ fn swing_meter(game: Rally, preview: Preview?) -> List<Run> {
   }
 
   var runs: List<Run> = [muted("swing ")]
-  for ticks in reverse -rally.sweet_tick..=meter_lead {
+  for ticks in reverse -half_bar..=meter_lead {
     runs.push(
       if ticks == min(meeting.ticks, meter_lead) {
         strong("●", action.ball_color)
-      } else if ticks > rally.sweet_tick {
+      } else if ticks > half_bar {
         muted("·")
-      } else if shot.safe.any(timing => timing == ticks) {
+      } else if shot.solid.any(timing => timing == ticks) {
         strong("█", action.good_color)
       } else {
         strong("░", action.bad_color)
@@ -116,6 +116,6 @@ fn commentary(game: Rally, preview: Preview?) -> Run {
     return strong(words.outlook(shot, game.partner_feet), color)
   }
 
-  if coach.verdict(game) is some(verdict) { return strong("{words.timing(verdict)}!") }
+  if coach.verdict(game) is some(verdict) { return strong("{words.verdict(verdict)}!") }
   muted(" ")
 }

@@ -98,7 +98,7 @@ pub fn reply(from: Point, wanted: Int, wind: Wind) -> Reply {
   }
 
   chosen = aim?.stroke else Stroke { lift: 7, spin: 5 }
-  launch = chosen.launch(:partner, from, aim?.depth else stroke.sweet_depth)
+  launch = chosen.launch(:partner, from, aim?.depth else stroke.usual_depth)
   Reply { stroke: chosen, flight: Flight(:partner, launch, wind) }
 }
 
@@ -125,5 +125,5 @@ fn best_aim(from: Point, wanted: Int, wind: Wind, tries_every_depth: Bool) -> Ai
 
 // A middling lift is the easiest to watch, and a ball near the middle of the half to judge.
 fn Aim.cost(self, wanted: Int) -> Int {
-  (@stand - wanted).abs() + (@stroke.lift - 4).abs() * 10 * cm + (@depth - stroke.sweet_depth).abs()
+  (@stand - wanted).abs() + (@stroke.lift - 4).abs() * 10 * cm + (@depth - stroke.usual_depth).abs()
 }

@@ -7,7 +7,7 @@ import ./flight { Flight, a_tick_later }
 import ./partner
 import ./record { Shot }
 import ./shot_notes { ShotNotes }
-import ./stroke { Lift, Stroke, Timing }
+import ./stroke { Lift, Stroke, Timing, half_bar }
 
 pub const starting_stand = 240 * cm
 pub const starting_stroke = Stroke { lift: 5, spin: 0 }
@@ -17,9 +17,6 @@ pub const player_speed = 60_000
 
 // A terminal doesn't say when a key is let go, so each press or repeat asks for one more step.
 const step_length = 50 * cm
-
-// A swing can meet the ball for twice this many ticks, and is at its best halfway through.
-pub const sweet_tick = 7
 
 // The ticks from the start of one swing until the next may begin.
 pub const swing_length = 22
@@ -158,7 +155,7 @@ pub fn Rally.tick(edit self) {
   claim if hitter is :partner and @shot.flight.hitter is :player {
     @shot.stroke == old @stroke
       and @notes.timing is some(timing)
-      and (old @swing_age) == sweet_tick + timing
+      and (old @swing_age) == half_bar + timing
       and @shot.flight == @shot.stroke.hit_by_player(arriving.ball.at, timing, @wind)
   }
 
@@ -226,7 +223,7 @@ fn Rally.play(edit self) {
 }
 
 // How early the swing was, if one is under way that can still meet the ball.
-fn Rally.swing_timing(self) -> Timing? { Timing.of((try @swing_age) - sweet_tick) }
+fn Rally.swing_timing(self) -> Timing? { Timing.of((try @swing_age) - half_bar) }
 
 fn Rally.player_hits(edit self, timing: Timing) {
   flight = @stroke.hit_by_player(@shot.flight.ball.at, timing, @wind)

@@ -8,7 +8,7 @@ import ./driver { Driven }
 fn wait_for_ball(edit rally: Rally, early: Int = 0) {
   var ahead = copy rally
   ahead.wait_until(now => now.notes.was_in_reach())
-  rally.wait_until(now => now.shot.flight.age == ahead.shot.flight.age - 1 - sweet_tick - early)
+  rally.wait_until(now => now.shot.flight.age == ahead.shot.flight.age - 1 - half_bar - early)
 }
 
 test "the feed comes to the player, and isn't a return" {

@@ -7,8 +7,12 @@ pub type Lift = Int where 1 <= it <= 9
 
 pub data Stroke { lift: Lift, spin: Spin }
 
-// How many ticks early a swing was. A late one is negative.
-pub type Timing = Int where -7 <= it <= 7
+// A swing meets the ball if it's up to this many ticks early or late. The meter's bar has a column
+// for each of those timings.
+pub const half_bar = 7
+
+// How many ticks before the middle of the bar a swing was. One that's after it is negative.
+pub type Timing = Int where -half_bar <= it <= half_bar
 
 // How high each lift sends the ball, in centimeters above the ground.
 const peaks = [130, 155, 180, 210, 240, 270, 300, 360, 440]
@@ -16,13 +20,13 @@ const peaks = [130, 155, 180, 210, 240, 270, 300, 360, 440]
 // A ball that's hit from above its lift's peak still rises this much.
 const least_rise = 10 * cm
 
-// How far past the net a perfectly timed shot lands in still air.
-pub const sweet_depth = 80 * cm
+// How far past the net a shot lands in still air, for a swing in the middle of the bar.
+pub const usual_depth = 80 * cm
 
 // How far past the net a shot from this x lands in still air. An early swing goes long and a late
 // one short, and more so from further away.
 pub fn depth_for(timing: Timing, from_x: Int) -> Int {
-  sweet_depth + timing * (5 * cm + from_x.abs() / 350)
+  usual_depth + timing * (5 * cm + from_x.abs() / 350)
 }
 
 // Returns the ball as it leaves the bat, with just the pace to land at this depth in still air.

@@ -16,9 +16,9 @@ test "from near the table, every lift and spin lands where it's aimed" {
   side = each(Side.all)
   stroke = Stroke { lift: each(1..=9), spin: each(-3..=8) }
   from = Point { x: side.outward(2 * meter), y: each(40 * cm, 150 * cm) }
-  flight = to_bounce(side, stroke.launch(side, from, sweet_depth))
+  flight = to_bounce(side, stroke.launch(side, from, usual_depth))
   expect flight.is_good()
-  expect (side.other().outward(flight.ball.at.x) - sweet_depth).abs() < cm
+  expect (side.other().outward(flight.ball.at.x) - usual_depth).abs() < cm
 }
 
 test "more lift sends the ball higher" {

@@ -32,7 +32,7 @@ table fault(ending: Ending) -> Str {
   :second_bounce        => "bounces twice"
 }
 
-pub table timing(verdict: Verdict) -> Str {
+pub table verdict(judged: Verdict) -> Str {
   :very_late  => "Very late"
   :late       => "A little late"
   :sweet      => "Sweet"
@@ -68,8 +68,8 @@ pub fn ending(game: Rally) -> Text? {
 
   if flight.is_good() and cause is :crashed(:ground) { return unreturned(game) }
   if flight.hitter is :partner { return "Your partner's shot {fault(cause)}." }
-  if coach.verdict(game) is some(verdict) and verdict is not :sweet {
-    return "{timing(verdict)}, and your shot {fault(cause)}."
+  if coach.verdict(game) is some(judged) and judged is not :sweet {
+    return "{verdict(judged)}, and your shot {fault(cause)}."
   }
 
   "Your shot {fault(cause)}."

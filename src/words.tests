@@ -16,9 +16,9 @@ test spin {
 test "on a bar that's all solid, a swing is called early or late only if it was" {
   early = each(-7..=7)
   var game = Rally(1)
-  expect coach.preview(game, game.stroke)?.safe.size == 15
+  expect coach.preview(game, game.stroke)?.solid.size == 15
   game.hit_with(game.stroke, early)
-  word = timing(coach.verdict(game) else panic("the bar is solid"))
+  word = verdict(coach.verdict(game) else panic("the bar is solid"))
   expect word.ends_with("early") == (early > 1) and word.ends_with("late") == (early < -1)
 }
 
@@ -95,7 +95,7 @@ test "a shot that only just clears something says what" {
     for lift in 1..=9 {
       shot = coach.preview(game, Stroke { lift, spin: 4 }) else continue
       text = outlook(shot, game.partner_feet)
-      expect text.size <= 64 and (shot.safe.size < 8 or not text.contains("Mind"))
+      expect text.size <= 64 and (shot.solid.size < 8 or not text.contains("Mind"))
       outlooks.add(text)
     }
   }
