@@ -95,7 +95,7 @@ fn pose_of(game: Rally, side: Side) -> Pose {
 
 // Once the rally is over, this shows the whole of its last flight, and where that ended.
 pub fn draw(edit picture: Picture, lens: Lens, game: Rally, preview: Preview?) {
-  if preview is some(shot) { draw_guide(edit picture, lens, game, shot) }
+  if preview is some(shown) { draw_guide(edit picture, lens, game, shown) }
   for side in Side.all {
     draw_friend(edit picture, lens, side, game.feet(side), pose_of(game, side))
   }
@@ -106,16 +106,13 @@ pub fn draw(edit picture: Picture, lens: Lens, game: Rally, preview: Preview?) {
     draw_mark(edit picture, lens, flight.ball.at, "✕", bad_color)
   } else {
     draw_arc(edit picture, lens, flight.arc().last_items(trail_ticks), trail_color)
-    is_time = preview is some(shot)
-      and coach.approach(game) is some(meeting)
-      and shot.solid.any(timing => timing == meeting.ticks)
-    draw_mark(
-      edit picture,
-      lens,
-      flight.ball.at,
-      "●",
-      if is_time { good_color } else { ball_color },
-    )
+    color = if preview is some(shown) and shown.is_time_to_swing() {
+      good_color
+    } else {
+      ball_color
+    }
+
+    draw_mark(edit picture, lens, flight.ball.at, "●", color)
   }
 
   if game.notes.was_stretched and flight.age < 60 {
@@ -130,16 +127,16 @@ pub fn draw(edit picture: Picture, lens: Lens, game: Rally, preview: Preview?) {
 }
 
 // Dots the chosen shot's arc, and marks on the ground where each friend would need to stand.
-fn draw_guide(edit picture: Picture, lens: Lens, game: Rally, shot: Preview) {
-  color = if shot.stand is none { bad_color } else { guide_color }
-  draw_dotted_arc(edit picture, lens, shot.flight.arc(), color)
+fn draw_guide(edit picture: Picture, lens: Lens, game: Rally, preview: Preview) {
+  color = if preview.stand is none { bad_color } else { guide_color }
+  draw_dotted_arc(edit picture, lens, preview.flight.arc(), color)
   if coach.stand(game) is some(stand) {
     picture.write(lens.column(-stand), lens.ground_row(), "▲", shirt(:player))
   }
 
-  if shot.stand is some(stand) {
+  if preview.stand is some(stand) {
     picture.write(lens.column(stand), lens.ground_row(), "△", shirt(:partner))
   } else {
-    draw_mark(edit picture, lens, shot.flight.ball.at, "!", bad_color)
+    draw_mark(edit picture, lens, preview.flight.ball.at, "!", bad_color)
   }
 }

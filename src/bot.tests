@@ -41,11 +41,11 @@ fn Bot.choose(edit self, game: Rally) {
   for lift in 1..=9 {
     for spin in -3..=8 {
       stroke = Stroke { lift, spin }
-      shot = coach.preview(game, stroke) else continue
-      stand = shot.stand else continue
-      cost = (stand - game.partner_feet - @step).abs() - shot.solid.size * 15 * cm
+      preview = coach.preview(game, stroke) else continue
+      stand = preview.stand else continue
+      cost = (stand - game.partner_feet - @step).abs() - preview.solid.size * 15 * cm
       if cost < least_cost {
-        (@plan, @early, least_cost) = (stroke, shot.timing + slip, cost)
+        (@plan, @early, least_cost) = (stroke, preview.timing + slip, cost)
       }
     }
   }

@@ -15,15 +15,22 @@ import ./stroke { Stroke, Timing, half_bar }
 // point.
 pub data Approach { ticks: Int, at: Point }
 
-// `solid` is the solid part, from late to early, and `timing` is its middle. `flight`
-// is the whole shot for that swing, and `stand` is where that would send the partner.
-// If the timing is tight, `hazard` is what a swing just outside it would hit.
+// What would come of hitting the ball that's coming with some stroke.
 pub data Preview {
-  solid: List<Timing>,
-  timing: Timing,
-  flight: Flight,
-  stand: Int?,
-  hazard: Obstacle?,
+  approach: Approach?,  // none if the player has to move first
+  solid: List<Timing>,  // the meter's solid part, from late to early
+  timing: Timing,       // the middle of that, or of the bar if none of it is solid
+  flight: Flight,       // the whole shot, for a swing with that timing
+  stand: Int?,          // where that would send the partner
+  hazard: Obstacle?,    // if the solid part is narrow, what a swing just outside it would hit
+}
+
+// Whether the meter is solid this many ticks before the middle of its bar.
+pub fn Preview.is_solid_at(self, ticks: Int) -> Bool { @solid.any(timing => timing == ticks) }
+
+// Whether the ● is on the solid part now.
+pub fn Preview.is_time_to_swing(self) -> Bool {
+  @approach is some(meeting) and @is_solid_at(meeting.ticks)
 }
 
 // How a swing compares with the one that the dotted arc was for.
@@ -70,7 +77,8 @@ pub fn preview(game: Rally, chosen: Stroke) -> Preview? {
       and shown.flight.ending is not none
   }
 
-  from = if approach(game) is some(meeting) {
+  coming = approach(game)
+  from = if coming is some(meeting) {
     meeting.at
   } else {
     Point { x: athlete.ideal_lead - (try stand(game)), y: athlete.waist }
@@ -85,7 +93,14 @@ pub fn preview(game: Rally, chosen: Stroke) -> Preview? {
     none
   }
 
-  Preview { solid, timing, stand: athlete.best_stand(flight), flight: flight.played_out(), hazard }
+  Preview {
+    approach: coming,
+    solid,
+    timing,
+    stand: athlete.best_stand(flight),
+    flight: flight.played_out(),
+    hazard,
+  }
 }
 
 // From late to early.

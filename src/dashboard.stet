@@ -45,8 +45,10 @@ fn record_so_far(app: App) -> List<Run> {
 pub fn show_controls(app: App, preview: Preview?, columns: Int) {
   if app.is_waiting {
     line([strong("Waiting for you. Press Space for the feed.", :yellow)])
+  } else if preview is some(shown) {
+    line(swing_meter(app.rally, shown))
   } else {
-    line(swing_meter(app.rally, preview))
+    line([muted(" ")])
   }
 
   line(stroke_gauges(app.rally.stroke))
@@ -69,9 +71,8 @@ fn key_hints(app: App, columns: Int) -> Text {
 
 // A marker slides along the meter as the ball comes. A swing meets the ball anywhere in the bar,
 // and lands it where the bar is solid.
-fn swing_meter(game: Rally, preview: Preview?) -> List<Run> {
-  shot = preview else return [muted(" ")]
-  meeting = coach.approach(game) else {
+fn swing_meter(game: Rally, preview: Preview) -> List<Run> {
+  meeting = preview.approach else {
     is_too_near = coach.stand(game) is some(stand) and stand > game.player_goal
     advice = if is_too_near { "← ← ←  Move back to the ▲" } else { "Move in to the ▲  → → →" }
     return [strong(advice, :yellow)]
@@ -84,7 +85,7 @@ fn swing_meter(game: Rally, preview: Preview?) -> List<Run> {
         strong("●", action.ball_color)
       } else if ticks > half_bar {
         muted("·")
-      } else if shot.solid.any(timing => timing == ticks) {
+      } else if preview.is_solid_at(ticks) {
         strong("█", action.good_color)
       } else {
         strong("░", action.bad_color)
@@ -111,9 +112,9 @@ fn stroke_gauges(stroke: Stroke) -> List<Run> {
 
 fn commentary(game: Rally, preview: Preview?) -> Run {
   if words.ending(game) is some(ending) { return strong(ending, action.bad_color) }
-  if preview is some(shot) {
-    color: Color = if shot.stand is none { action.bad_color } else { :usual }
-    return strong(words.outlook(shot, game.partner_feet), color)
+  if preview is some(shown) {
+    color: Color = if shown.stand is none { action.bad_color } else { :usual }
+    return strong(words.outlook(shown, game.partner_feet), color)
   }
 
   if coach.verdict(game) is some(verdict) { return strong("{words.verdict(verdict)}!") }

@@ -25,9 +25,9 @@ test "the list goes up to the first distance that's wider than the record, or 80
 // whether the partner then hits it back to where the player can get to it.
 fn keeps_it_going(start: Rally, stroke: Stroke) -> Bool {
   var game = copy start
-  shot = coach.preview(game, stroke) else return false
-  if shot.stand is none or coach.approach(game) is none { return false }
-  game.hit_with(stroke, shot.timing)
+  preview = coach.preview(game, stroke) else return false
+  if preview.stand is none or preview.approach is none { return false }
+  game.hit_with(stroke, preview.timing)
   game.finish_shot()
   not game.is_over() and bot.can_get_to(game)
 }

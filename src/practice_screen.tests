@@ -69,11 +69,11 @@ test "while practice waits, the dotted arc and its description follow the stroke
   var outlooks = Set<Text>()
   for keys in ["", down, "dd", up.repeat(5)] {
     text = game.press(keys)
-    shot = coach.preview(game.app.rally, game.app.rally.stroke) else panic("there's no preview")
-    outlook = words.outlook(shot, 10 * meter)
+    preview = coach.preview(game.app.rally, game.app.rally.stroke) else panic("there's no preview")
+    outlook = words.outlook(preview, 10 * meter)
     expect text.contains(outlook) and outlooks.add(outlook)
     (marks, lens) = (frames.marks(game.frame(), top: 1), game.lens())
-    for tick, point in shot.flight.arc() {
+    for tick, point in preview.flight.arc() {
       cell = (lens.column(point.x), lens.row(point.y))
       if tick % 4 == 0 and cell.0 < lens.columns {
         expect marks.any(mark => (mark.column, mark.row) == cell)

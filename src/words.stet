@@ -41,9 +41,11 @@ pub table verdict(judged: Verdict) -> Str {
 }
 
 // What the chosen shot would do to a partner who stands here.
-pub fn outlook(shot: Preview, partner_feet: Int) -> Text {
-  stand = shot.stand
-    else return "This shot {fault(shot.flight.ending else panic("a preview is a whole flight"))}."
+pub fn outlook(preview: Preview, partner_feet: Int) -> Text {
+  stand = preview.stand else {
+    cause = preview.flight.ending else panic("a preview is a whole flight")
+    return "This shot {fault(cause)}."
+  }
 
   change = stand - partner_feet
   effect = if change.abs() < 10 * cm {
@@ -54,7 +56,7 @@ pub fn outlook(shot: Preview, partner_feet: Int) -> Text {
     "brings your partner {meters(-change)} in"
   }
 
-  warning = if shot.hazard is some(obstacle) { " Mind the {obstacle.name}!" } else { "" }
+  warning = if preview.hazard is some(obstacle) { " Mind the {obstacle.name}!" } else { "" }
   "This shot {effect}.{warning}"
 }
 

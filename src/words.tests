@@ -93,9 +93,9 @@ test "a shot that only just clears something says what" {
     game.play_tick(edit player)
     if game.shot.flight.age > 0 { continue }
     for lift in 1..=9 {
-      shot = coach.preview(game, Stroke { lift, spin: 4 }) else continue
-      text = outlook(shot, game.partner_feet)
-      expect text.size <= 64 and (shot.solid.size < 8 or not text.contains("Mind"))
+      preview = coach.preview(game, Stroke { lift, spin: 4 }) else continue
+      text = outlook(preview, game.partner_feet)
+      expect text.size <= 64 and (preview.solid.size < 8 or not text.contains("Mind"))
       outlooks.add(text)
     }
   }
