@@ -1,9 +1,10 @@
+import ./ball { Air }
 import ./court { meter }
 import ./stroke { Stroke }
 
 fn shot_from(feet: Int, stroke: Stroke) -> Flight {
   from = Point { x: reach_ahead - feet, y: waist }
-  Flight(:player, stroke.launch(:player, from, 80 * cm), 0)
+  Flight(:player, stroke.launch(:player, from, 80 * cm), Air(0))
 }
 
 fn stand_for(feet: Int, stroke: Stroke) -> Int {

@@ -19,7 +19,10 @@ const percent_kept_in_bounce = 85
 
 // What a ball flies through. Only the shots of an old record have no draft, since they were played
 // before the hall had one.
-pub data Air { wind: Wind, has_draft: Bool = true }
+pub data Air { wind: Wind, has_draft: Bool }
+
+// The air that every shot is played in now.
+pub fn Air.new(wind: Wind) -> Air { Air { wind, has_draft: true } }
 
 // The speed that the air adds to a ball at this x, in one tick.
 fn Air.push_at(self, x: Int) -> Int {

@@ -8,7 +8,7 @@ fn ball_at(x: Int, y: Int, speed_x: Int = 0, speed_y: Int = 0, spin: Spin = 0) -
 fn first_touch(take start: Ball, wind: Wind = 0) -> (Touch, Ball) {
   var ball = start
   loop {
-    if ball.advance(Air { wind }) is some(touch) { return (touch, ball) }
+    if ball.advance(Air(wind)) is some(touch) { return (touch, ball) }
   }
 }
 
@@ -56,7 +56,7 @@ fn push(air: Air, x: Int) -> Int {
 
 test "the draft is a fifth of the wind from doorway to doorway, unless it's an old record's air" {
   (wind, (door, outward)) = (each(-5..=5), each((-13 * meter, -1), (11 * meter, 1)))
-  (air, old_air) = (Air { wind }, Air { wind, has_draft: false })
+  (air, old_air) = (Air(wind), Air { wind, has_draft: false })
   expect push(air, door + outward) == 45 * wind and push(air, door) == 9 * wind
   expect push(old_air, door + outward) == 45 * wind and push(old_air, door) == 0
 }
@@ -66,7 +66,7 @@ test "the draft goes on pushing at the bounce and after it" {
   expect first_touch(ball_at(50 * cm, court.table_top, speed_y: -cm), 5).1.speed_x == 38
 
   var ball = first_touch(ball_at(50 * cm, meter)).1
-  expect ball.advance(Air { wind: 5 }) is none and ball.speed_x == 45
+  expect ball.advance(Air(5)) is none and ball.speed_x == 45
 }
 
 test "topspin kicks the ball on and up, and backspin checks it" {

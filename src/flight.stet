@@ -1,5 +1,5 @@
 // One trip of the ball, from a bat to wherever it ends, and whether that counts as a return.
-import ./ball { Air, Ball, Wind }
+import ./ball { Air, Ball }
 import ./court { Obstacle, Point, Side }
 
 pub type Ending = crashed(Obstacle) | own_half | second_bounce
@@ -32,13 +32,11 @@ fn moved(start: Ball, air: Air) -> Ball? {
   next
 }
 
-pub fn Flight.new(hitter: Side, launch: Ball, wind: Wind, has_draft: Bool = true) -> Flight {
-  claim result.hitter == hitter
-    and result.air == Air { wind, has_draft }
-    and result.launch == launch
+pub fn Flight.new(hitter: Side, launch: Ball, air: Air) -> Flight {
+  claim result.hitter == hitter and result.air == air and result.launch == launch
   claim result.ball == launch and result.bounces.is_empty() and result.ending is none
 
-  Flight { hitter, launch, air: Air { wind, has_draft }, ball: launch }
+  Flight { hitter, launch, air, ball: launch }
 }
 
 pub fn Flight.advance(edit self) {
@@ -145,6 +143,4 @@ pub proof fn arc_is_what_was_played(flight: Flight) {
 
 // The flight as an onlooker would carry it on from here. They see the ball and its bounces, but
 // not the wind or how the shot was aimed.
-pub fn Flight.as_seen(self) -> Flight {
-  Flight { ..self, launch: @ball, air: Air { wind: 0 }, age: 0 }
-}
+pub fn Flight.as_seen(self) -> Flight { Flight { ..self, launch: @ball, air: Air(0), age: 0 } }

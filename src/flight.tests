@@ -3,7 +3,7 @@ import ./court { cm, meter }
 // Returns the whole flight of a ball that starts level, at 1.5 m above this x.
 fn finished(hitter: Side, x: Int, speed_x: Int) -> Flight {
   launch = Ball { at: Point { x, y: 150 * cm }, speed_x, speed_y: 0, spin: 0 }
-  var flight = Flight(hitter, launch, 0)
+  var flight = Flight(hitter, launch, Air(0))
   while flight.ending is none { flight.advance() }
   flight
 }
@@ -38,7 +38,7 @@ test "the ball is playable from its bounce on, and its arc is the path that it t
     spin: 0,
   }
 
-  var flight = Flight(:player, launch, 2), seen: List<Point> = [launch.at], has_bounced = false
+  var flight = Flight(:player, launch, Air(2)), seen: List<Point> = [launch.at], has_bounced = false
   while flight.ending is none {
     expect flight.is_playable() == has_bounced
     flight.advance()

@@ -1,6 +1,6 @@
 // The partner, who runs for the ball and tries to send back one that's easy to play.
 import ./athlete
-import ./ball { Wind }
+import ./ball { Air, Wind }
 import ./court { Point, cm, meter }
 import ./flight { Flight }
 import ./stroke { Stroke }
@@ -87,7 +87,8 @@ pub fn reply(from: Point, wanted: Int, wind: Wind) -> Reply {
 
   // The stroke that it names is the one that was played, in the real wind.
   claim any depth: Int {
-    result.flight == Flight(:partner, result.stroke.launch(:partner, from, depth), wind)
+    launch = result.stroke.launch(:partner, from, depth)
+    result.flight == Flight(:partner, launch, Air { wind, has_draft: true })
   }
 
   var aim = best_aim(from, wanted, wind, tries_every_depth: false)
@@ -99,7 +100,7 @@ pub fn reply(from: Point, wanted: Int, wind: Wind) -> Reply {
 
   chosen = aim?.stroke else Stroke { lift: 7, spin: 5 }
   launch = chosen.launch(:partner, from, aim?.depth else stroke.usual_depth)
-  Reply { stroke: chosen, flight: Flight(:partner, launch, wind) }
+  Reply { stroke: chosen, flight: Flight(:partner, launch, Air(wind)) }
 }
 
 // A playable shot, and where the player should stand for it.
@@ -112,7 +113,7 @@ fn best_aim(from: Point, wanted: Int, wind: Wind, tries_every_depth: Bool) -> Ai
     for spin in -3..=8 {
       candidate = Stroke { lift, spin }
       for depth in depths {
-        flight = Flight(:partner, candidate.launch(:partner, from, depth * cm), wind)
+        flight = Flight(:partner, candidate.launch(:partner, from, depth * cm), Air(wind))
         stand = athlete.best_stand(flight) else continue
         playable.push(Aim { stroke: candidate, depth: depth * cm, stand })
         if not tries_every_depth { break }

@@ -2,7 +2,7 @@
 // and whether they were stretched, or none if it beat them.
 fn receive(start: Int, player_feet: Int, stroke: Stroke) -> (Int, Bool)? {
   from = Point { x: athlete.reach_ahead - player_feet, y: athlete.waist }
-  var flight = Flight(:player, stroke.launch(:player, from, 80 * cm), 0), feet = start
+  var flight = Flight(:player, stroke.launch(:player, from, 80 * cm), Air(0)), feet = start
   while flight.ending is none {
     flight.advance()
     feet = chase(feet, flight)
@@ -74,7 +74,8 @@ test "the partner runs for where the ball would go in still air, and so is foole
   var flight = stroke.hit_by_player(from, timing, wind)
   for _ in 0..15 { flight.advance() }
   real = athlete.best_stand(flight) else panic("the shot isn't playable")
-  guess = athlete.best_stand(Flight(:player, flight.ball, 0)) else panic("it doesn't look playable")
+  guess =
+    athlete.best_stand(Flight(:player, flight.ball, Air(0))) else panic("it doesn't look playable")
   expect (real - guess).abs() > 2 * speed
   expect chase(guess, flight) == guess and chase(real, flight) != real
 }
@@ -82,7 +83,7 @@ test "the partner runs for where the ball would go in still air, and so is foole
 test "from 90 m out in the strongest headwind, the partner finds the shot that's there" {
   from = Point { x: 90 * meter, y: athlete.waist }
   firm = Stroke { lift: 8, spin: 6 }.launch(:partner, from, 230 * cm)
-  expect athlete.best_stand(Flight(:partner, firm, 5)) is not none
+  expect athlete.best_stand(Flight(:partner, firm, Air(5))) is not none
   expect athlete.best_stand(reply(from, 90 * meter, 5).flight) is not none
 }
 

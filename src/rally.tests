@@ -239,7 +239,8 @@ test "the wind changes by 2 m a second at most, and only as the partner hits" {
     rally.play_tick(edit player)
     flight = rally.shot.flight
     most = if flight.hitter is :partner and flight.age == 0 { 2 } else { 0 }
-    expect (rally.wind - before).abs() <= most and flight.air == ball.Air { wind: rally.wind }
+    expect (rally.wind - before).abs() <= most
+      and flight.air == ball.Air { wind: rally.wind, has_draft: true }
     expect not rally.is_over()
     winds.add(rally.wind)
   }

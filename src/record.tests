@@ -1,10 +1,11 @@
+import ./ball { Air }
 import ./court { Point, Side, cm, meter }
 
 // A finished shot with the friends this many meters apart. It lands this far past the net.
 fn shot(hitter: Side, gap: Int, depth: Int = 80 * cm) -> Shot {
   stroke = Stroke { lift: 2, spin: 0 }
   from = Point { x: hitter.outward(2 * meter), y: meter }
-  flight = Flight(hitter, stroke.launch(hitter, from, depth), 0).played_out()
+  flight = Flight(hitter, stroke.launch(hitter, from, depth), Air(0)).played_out()
   Shot { flight, stroke, player_feet: 2 * meter, partner_feet: (gap - 2) * meter }
 }
 

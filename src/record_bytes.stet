@@ -3,7 +3,7 @@
 import bytes { Bytes }
 import crc
 import ./athlete
-import ./ball { Ball, Wind }
+import ./ball { Air, Ball, Wind }
 import ./court { Side }
 import ./flight { Flight }
 import ./partner
@@ -85,7 +85,7 @@ fn flown_again(saved: SavedShot) -> Shot? {
     return none
   }
 
-  var flight = Flight(hitter, launch, saved.wind, saved.has_draft)
+  var flight = Flight(hitter, launch, Air { wind: saved.wind, has_draft: saved.has_draft })
   while flight.age < saved.ticks and flight.ending is none { flight.advance() }
   if flight.age != saved.ticks or not flight.is_good() { return none }
   Shot {

@@ -50,5 +50,5 @@ pub fn Stroke.hit_by_player(self, from: Point, timing: Timing, wind: Wind) -> Fl
   claim result.air == Air { wind, has_draft: true }
   claim result.launch == @launch(:player, from, depth_for(timing, from.x))
 
-  Flight(:player, @launch(:player, from, depth_for(timing, from.x)), wind)
+  Flight(:player, @launch(:player, from, depth_for(timing, from.x)), Air(wind))
 }

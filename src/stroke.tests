@@ -2,7 +2,7 @@ import ./court { meter }
 
 // Returns the flight up to its first bounce, or to its end if it has none.
 fn to_bounce(hitter: Side, launch: Ball, wind: ball.Wind = 0) -> Flight {
-  var flight = Flight(hitter, launch, wind)
+  var flight = Flight(hitter, launch, Air(wind))
   while flight.ending is none and flight.bounces.is_empty() { flight.advance() }
   flight
 }
