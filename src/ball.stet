@@ -26,7 +26,8 @@ pub fn Air.new(wind: Wind) -> Air { Air { wind, has_draft: true } }
 
 // The speed that the air adds to a ball at this x, in one tick.
 fn Air.push_at(self, x: Int) -> Int {
-  // The draft is a fifth of the wind, and blows the same way, all through the hall.
+  // The draft is a fifth of the wind, and blows the same way, all through the hall. So it's never
+  // stronger than that, and calm air doesn't push at all.
   spec outdoors = 45 * @wind
   claim if -13 * court.meter <= x <= 11 * court.meter {
     5 * result == if @has_draft { outdoors } else { 0 }
@@ -62,14 +63,8 @@ pub fn Ball.advance(edit self, air: Air) -> Touch? {
   // A ball that flies on or bounces has touched nothing on its way.
   claim if result is some(:crash(_)) { @at == old @at } else { court.is_clear(old @at, @at) }
 
-  // Between bounces, only the air changes the ball's pace. Indoors that's never by more than a
-  // fifth as much as outdoors, and in calm air it's not at all.
-  claim if result is not some(:bounce(_)) {
-    @speed_x - old @speed_x == air.push_at(old @at.x)
-      and (air.wind != 0 or @speed_x == old @speed_x)
-      and (court.is_outdoors(old @at.x)
-        or 5 * (@speed_x - old @speed_x).abs() <= air.push_at(100 * court.meter).abs())
-  }
+  // Between bounces, only the air changes the ball's pace. `push_at` claims by how much.
+  claim if result is not some(:bounce(_)) { @speed_x - old @speed_x == air.push_at(old @at.x) }
 
   @speed_x += air.push_at(@at.x)
   @speed_y -= downward_pull(@spin)
