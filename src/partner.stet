@@ -28,6 +28,10 @@ const nearest_wanted = 230 * cm
 // for the wind, or help a flat shot over the net. From far out, a headwind takes over 2 m off.
 const depths = [80, 105, 55, 130, 30, 155, 5, 180, -20, 205, 230, 255, 280, 305, 330, 355]
 
+// From beyond 110 m there may be no playable shot. Every stroke then misses, so this one only
+// decides how the miss looks: a high ball with topspin, like the ones that did land from far out.
+const hopeless_stroke = Stroke { lift: 7, spin: 5 }
+
 // Returns where the partner stands after one more tick of the player's shot.
 pub fn chase(feet: Int, incoming: Flight) -> Int {
   claim (result - feet).abs() <= speed
@@ -91,14 +95,8 @@ pub fn reply(from: Point, wanted: Int, wind: Wind) -> Reply {
     result.flight == Flight(:partner, launch, Air { wind, has_draft: true })
   }
 
-  var aim = best_aim(from, wanted, wind, tries_every_depth: false)
-
-  // The wind can leave even the best of those too deep or too short to get to in time.
-  if wind != 0 and aim is some(first) and (first.stand - wanted).abs() > tolerable_miss {
-    aim = best_aim(from, wanted, wind, tries_every_depth: true)
-  }
-
-  chosen = aim?.stroke else Stroke { lift: 7, spin: 5 }
+  aim = best_aim(from, wanted, wind)
+  chosen = aim?.stroke else hopeless_stroke
   launch = chosen.launch(:partner, from, aim?.depth else stroke.usual_depth)
   Reply { stroke: chosen, flight: Flight(:partner, launch, Air(wind)) }
 }
@@ -106,22 +104,36 @@ pub fn reply(from: Point, wanted: Int, wind: Wind) -> Reply {
 // A playable shot, and where the player should stand for it.
 data Aim { stroke: Stroke, depth: Int, stand: Int }
 
-// Unless it tries every depth, it takes each stroke at the first where that's playable.
-fn best_aim(from: Point, wanted: Int, wind: Wind, tries_every_depth: Bool) -> Aim? {
-  var playable = List<Aim>()
-  for lift in 1..=9 {
-    for spin in -3..=8 {
-      candidate = Stroke { lift, spin }
-      for depth in depths {
-        flight = Flight(:partner, candidate.launch(:partner, from, depth * cm), Air(wind))
-        stand = athlete.best_stand(flight) else continue
-        playable.push(Aim { stroke: candidate, depth: depth * cm, stand })
-        if not tries_every_depth { break }
-      }
-    }
-  }
+fn best_aim(from: Point, wanted: Int, wind: Wind) -> Aim? {
+  first = try likeliest_aims(from, wind).min_by(aim => aim.cost(wanted))
+  if wind == 0 or (first.stand - wanted).abs() <= tolerable_miss { return first }
 
-  playable.min_by(aim => aim.cost(wanted))
+  // The wind can leave even the best of those too deep or too short to get to in time. Trying every
+  // depth takes several times as long, so it's kept for this second look.
+  all_aims(from, wind).min_by(aim => aim.cost(wanted))
+}
+
+// Each stroke, at the first depth where it's playable.
+fn likeliest_aims(from: Point, wind: Wind) -> List<Aim> {
+  stroke.all.filter_map(candidate => {
+    for depth in depths {
+      if playable_aim(candidate, depth * cm, from, wind) is some(aim) { return aim }
+    }
+
+    none
+  })
+}
+
+// Each stroke, at every depth where it's playable.
+fn all_aims(from: Point, wind: Wind) -> List<Aim> {
+  stroke.all.flat_map(candidate => {
+    depths.filter_map(depth => playable_aim(candidate, depth * cm, from, wind))
+  })
+}
+
+fn playable_aim(candidate: Stroke, depth: Int, from: Point, wind: Wind) -> Aim? {
+  flight = Flight(:partner, candidate.launch(:partner, from, depth), Air(wind))
+  Aim { stroke: candidate, depth, stand: try athlete.best_stand(flight) }
 }
 
 // A middling lift is the easiest to watch, and a ball near the middle of the half to judge.

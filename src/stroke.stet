@@ -7,6 +7,18 @@ pub type Lift = Int where 1 <= it <= 9
 
 pub data Stroke { lift: Lift, spin: Spin }
 
+// By lift and then by spin, from the lowest.
+pub const all: List<Stroke> = every_stroke()
+
+fn every_stroke() -> List<Stroke> {
+  var strokes = List<Stroke>()
+  for lift in 1..=9 {
+    for spin in -3..=8 { strokes.push(Stroke { lift, spin }) }
+  }
+
+  strokes
+}
+
 // A swing meets the ball if it's up to this many ticks early or late. The meter's bar has a column
 // for each of those timings.
 pub const half_bar = 7
