@@ -101,6 +101,19 @@ test "a game without a record makes nothing and prints nothing" {
   })
 }
 
+test "the first rally in README.md goes as it says, wherever in the bar the swing is" {
+  early = each(-7..=7)
+  on_a_machine(() => {
+    game = start_game("--record tmp/first-record")
+    var mirror = Mirror(game)
+    mirror.hit_with(rally.starting_stroke, early)
+    expect screen(game).contains("Sweet!") == (early.abs() <= 1)
+    wait_for_miss(game)
+    expect screen(game).contains("2 returns   record 4.8 m ★")
+    expect quit(game) == 0 and screen(game).trim() == "Your widest exchange was 4.8 m."
+  })
+}
+
 test "after Ctrl-Z and fg, or a stop from outside, a ball in the air waits for Space" {
   is_by_key = each(true, false)
   on_a_machine(() => {
